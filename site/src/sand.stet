@@ -1,7 +1,9 @@
 // All the sand on the tray. Only this file can move a grain.
+import ./brush { Pose }
 import ./grain { Color, Grain }
 import ./luck { Luck }
 import ./piles { cell_of, depth_at }
+import ./strokes
 import ./tray { Spot }
 
 pub type Sand {
@@ -10,6 +12,8 @@ pub type Sand {
   pub readonly laid: List<Int>,
   // How many grains are in each cell of the tray.
   pub readonly depths: List<Int>,
+  // How many grains the brush had in front of it at the latest moment.
+  pub readonly load: Int = 0,
   turn: Int = 0,
 }
   // The number of grains of each color never changes.
@@ -36,25 +40,39 @@ pub spec fn is_crowded_off(grains: [Grain], from: Spot, to: Spot) -> Bool {
     and depth_at(grains, cell_of(from)) > depth_at(grains, cell_of(to)) + piles.steepest_slope
 }
 
-// Lets a moment pass, and returns how many grains moved.
-pub fn Sand.advance(edit self) -> Int {
+// Whether the brush could push a grain from here to there: it's lowered, and it touches the grain.
+pub spec fn is_brushed(lowered: Pose?, load: Int, from: Spot, to: Spot) -> Bool {
+  lowered is some(pose) and pose.touches(from) and strokes.is_fair(pose, load, from, to)
+}
+
+// Lets a moment pass, with the brush lowered somewhere or else lifted. It returns how many grains
+// were pushed.
+pub fn Sand.advance(edit self, lowered: Pose?) -> Int {
   spec before = old @grains
   claim @laid == old @laid and @grains.size == before.size
   claim every i in 0..before.size { @grains[i].color == before[i].color }
 
-  // A grain moves only when other grains push it.
+  // A grain moves only when the brush or other grains push it.
   claim every i in 0..before.size {
-    @grains[i].at == before[i].at or is_crowded_off(before, before[i].at, @grains[i].at)
+    @grains[i].at == before[i].at
+      or is_brushed(lowered, @load, before[i].at, @grains[i].at)
+      or is_crowded_off(before, before[i].at, @grains[i].at)
   }
 
-  var moved = 0
+  @load = if lowered is some(pose) { strokes.load_of(pose, @grains) } else { 0 }
+  var pushed = 0
   for i, edit grain in @grains {
-    if @depths[cell_of(grain.at)] <= piles.steepest_slope { continue }
-    grain.at = piles.slide(grain.at, @depths, Luck(@turn, i)) else continue
-    moved += 1
+    depth = @depths[cell_of(grain.at)]
+    if lowered is some(pose) and pose.touches(grain.at) {
+      grain.at = strokes.push(pose, @load, grain.at, depth, Luck(@turn, i)) else continue
+      pushed += 1
+    } else if depth > piles.steepest_slope {
+      grain.at = piles.slide(grain.at, @depths, Luck(@turn, i)) else continue
+      pushed += 1
+    }
   }
 
   @depths = piles.depths_of(@grains)
   @turn += 1
-  moved
+  pushed
 }

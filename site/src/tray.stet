@@ -11,8 +11,16 @@ pub type Coordinate = Int where -1000 <= it <= 1000
 // A place, measured from the center of the tray, with y growing downward.
 pub data Spot { x: Coordinate, y: Coordinate }
 
+pub fn Spot.nearest(x: F64, y: F64) -> Spot {
+  Spot { x: nearest_coordinate(x), y: nearest_coordinate(y) }
+}
+
+fn nearest_coordinate(x: F64) -> Coordinate { (x + 0.5).floor().to_int_clamped(-1000, 1000) }
+
 // The square of the distance from the center, which compares as the distance does.
 pub fn Spot.remoteness(self) -> Int { @x * @x + @y * @y }
+
+pub fn Spot.distance(self) -> F64 { F64(@remoteness()).sqrt() }
 
 pub fn Spot.is_on_tray(self) -> Bool { @remoteness() <= tray_radius * tray_radius }
 

@@ -1,0 +1,102 @@
+// How the brush pushes a grain. Loose arithmetic proposes a place for it, and `is_fair` decides.
+import ./brush { Pose, half_width, unit }
+import ./grain { Grain }
+import ./luck { Luck }
+import ./tray { Spot }
+
+// A brush that's pushing more grains than this is full.
+pub const capacity = 5000
+
+// The ridge of sand that the brush pushes is at most this deep, from front to back.
+const deepest_ridge = 26
+
+// No push takes a grain further than this along either axis.
+pub const longest_push = 80
+
+// The brush starts to ride up over the heap at the first of these distances from the center. From
+// the second inward, it moves only about `skimmed_depth` grains from each cell.
+const heap_foot = 92.0
+const heap_crown = 48.0
+const skimmed_depth = 7.0
+
+pub type Stroke = gathering | spilling | scattering
+
+pub fn stroke_of(pose: Pose, load: Int) -> Stroke {
+  if not pose.is_inward() { :scattering } else if load > capacity { :spilling } else { :gathering }
+}
+
+// How many grains the brush has in front of it. Those in the ring have arrived, and don't count.
+pub fn load_of(pose: Pose, grains: [Grain]) -> Int {
+  grains.count(grain => is_in_ridge(pose, grain.at) and not grain.at.is_in_ring())
+}
+
+fn is_in_ridge(pose: Pose, spot: Spot) -> Bool {
+  -brush.bristle_depth * unit <= pose.ahead(spot) <= deepest_ridge * unit and pose.spans(spot)
+}
+
+// Where the brush pushes a grain that it touches, from a cell of this depth. It's none if the grain
+// slips under the bristles.
+pub fn push(pose: Pose, load: Int, from: Spot, depth: Int, luck: Luck) -> Spot? {
+  claim if result is some(to) { is_fair(pose, load, from, to) }
+
+  if luck.third >= grip(from, depth) { return none }
+  aside = F64(pose.aside(from)) / F64(unit)
+  to = match stroke_of(pose, load) {
+    :gathering => gathered(pose, load, aside, luck)
+    :spilling => spilled(pose, aside, luck)
+    :scattering => scattered(pose, aside, luck)
+  }
+
+  if is_fair(pose, load, from, to) { to } else { none }
+}
+
+pub fn is_fair(pose: Pose, load: Int, from: Spot, to: Spot) -> Bool {
+  is_near = (to.x - from.x).abs() <= longest_push and (to.y - from.y).abs() <= longest_push
+  is_near and to.is_on_tray() and match stroke_of(pose, load) {
+    :gathering => to.remoteness() <= from.remoteness() and pose.spans(to)
+    :spilling => true
+    :scattering => to.remoteness() >= from.remoteness()
+  }
+}
+
+// The chance that the bristles catch a grain.
+fn grip(spot: Spot, depth: Int) -> F64 {
+  max((spot.distance() - heap_crown) / (heap_foot - heap_crown), skimmed_depth / F64(depth))
+}
+
+// The grain rolls into the ridge, which is deepest in the middle, and a little away from the edges.
+fn gathered(pose: Pose, load: Int, aside: F64, luck: Luck) -> Spot {
+  edgeness = aside / F64(half_width)
+  ahead = ridge_depth(load, edgeness) * luck.first + 1.0
+  funnel = -edgeness * edgeness * edgeness * 5.0
+  spot_by(pose, ahead, aside + funnel + (luck.second - 0.5) * 3.0 + lean(pose) * ahead)
+}
+
+// The grain rolls along the ridge toward the nearer edge, and may fall off it.
+fn spilled(pose: Pose, aside: F64, luck: Luck) -> Spot {
+  ahead = ridge_depth(capacity, aside / F64(half_width)) * luck.first + 1.0
+  spot_by(pose, ahead, aside + (3.0 + 12.0 * luck.second * luck.fourth).copysign(aside))
+}
+
+// The grain is flicked forward, in a fan.
+fn scattered(pose: Pose, aside: F64, luck: Luck) -> Spot {
+  ahead = 3.0 + 50.0 * luck.first * luck.first
+  fan = aside * 0.3 + (luck.second + luck.fourth - 1.0) * (22.0 + ahead * 0.5)
+  spot_by(pose, ahead, aside + fan)
+}
+
+fn ridge_depth(load: Int, edgeness: F64) -> F64 {
+  fullness = min(F64(load) / F64(capacity), 1.0)
+  (4.0 + (F64(deepest_ridge) - 5.0) * fullness) * (1.0 - 0.5 * edgeness * edgeness)
+}
+
+// Where the brush runs across the way to the center, it leans its sand toward that side.
+fn lean(pose: Pose) -> F64 {
+  center_aside = F64(pose.aside(Spot { x: 0, y: 0 })) / F64(unit)
+  0.2 * center_aside / F64(tray.tray_radius)
+}
+
+fn spot_by(pose: Pose, ahead: F64, aside: F64) -> Spot {
+  (dx, dy) = (F64(pose.dx) / F64(unit), F64(pose.dy) / F64(unit))
+  Spot.nearest(F64(pose.at.x) + dx * ahead - dy * aside, F64(pose.at.y) + dy * ahead + dx * aside)
+}

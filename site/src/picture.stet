@@ -1,0 +1,28 @@
+// Everything that a picture's number decides.
+import random
+import ./figures { Figure, Route }
+import ./grain { Grain }
+import ./palettes { Palette }
+import ./pattern
+
+pub type Number = Int where 1 <= it <= 99999
+
+pub data Picture { number: Number, palette: Palette, route: Route }
+
+// Pictures that are next to each other never share a palette or a figure.
+pub fn Picture.new(number: Number) -> Picture {
+  figure = Figure.all[(number + number / 4) % Figure.all.size]
+  route = Route { figure, is_clockwise: number / 16 % 2 == 0 }
+  Picture { number, palette: Palette.all[number % Palette.all.size], route }
+}
+
+pub fn Picture.grains(self) -> List<Grain> {
+  var rng = random.new(@number)
+  pattern.lay(edit rng)
+}
+
+test "the next picture has another palette and another figure" {
+  number = each(1..40)
+  expect Picture(number).palette != Picture(number + 1).palette
+  expect Picture(number).route.figure != Picture(number + 1).route.figure
+}

@@ -52,6 +52,8 @@ pub fn Sand.advance(edit self, lowered: Pose?) -> Int {
   claim @laid == old @laid and @grains.size == before.size
   claim every i in 0..before.size { @grains[i].color == before[i].color }
 
+  claim if result == 0 { @grains == before }
+
   // A grain moves only when the brush or other grains push it.
   claim every i in 0..before.size {
     @grains[i].at == before[i].at

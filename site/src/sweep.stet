@@ -1,0 +1,72 @@
+// A game: the sand, and the brush on its way round. It has no clock, and never ends by itself.
+import ./brush { Pose }
+import ./path { Path }
+import ./sand { Sand, is_brushed, is_crowded_off }
+import ./tally { Tally }
+
+// What the player is doing with the brush. It can be hurried only while it's lifted.
+pub type Hand = lifting | lowering | hurrying
+
+// A hurried brush takes this many steps in a moment.
+const hurried_steps = 4
+
+// Once no grain has moved for this many moments, the sand is left alone until it's brushed again.
+const moments_to_settle = 12
+
+pub type Sweep {
+  pub readonly sand: Sand,
+  pub readonly tally: Tally,
+  pub readonly path: Path,
+  pub readonly step: Int = 0,
+  pub readonly hand: Hand = :lifting,
+  // How many times the brush has been lowered.
+  pub readonly strokes: Int = 0,
+  // This goes up whenever any sand has moved, which tells the page to paint it again.
+  pub readonly changes: Int = 0,
+  calm_moments: Int = 0,
+}
+  claim 0 <= @step < @path.poses.size
+  claim @tally.is_of(@sand.grains)
+
+pub fn Sweep.new(take sand: Sand, take path: Path) -> Sweep {
+  Sweep { tally: Tally(sand.grains), sand, path }
+}
+
+// Where the brush will be after this many more steps.
+pub fn Sweep.pose(self, after: Size = 0) -> Pose { @path.poses[(@step + after) % @path.poses.size] }
+
+// Where the brush is on the sand, unless it's lifted.
+fn Sweep.lowered(self) -> Pose? {
+  claim result == if @hand == :lowering { some(@path.poses[@step]) } else { none }
+
+  if @hand == :lowering { @pose() } else { none }
+}
+
+// Lets a moment pass.
+pub fn Sweep.advance(edit self, hand: Hand) {
+  spec before = old @sand.grains
+  claim @hand == hand and identical(@path, old @path)
+  claim if hand != :hurrying { @step == (old @step + 1) % @path.poses.size }
+  claim @sand.laid == old @sand.laid and @sand.grains.size == before.size
+
+  // A grain moves only when the lowered brush or other grains push it.
+  claim every i in 0..before.size {
+    @sand.grains[i].at == before[i].at
+      or is_brushed(@lowered(), @sand.load, before[i].at, @sand.grains[i].at)
+      or is_crowded_off(before, before[i].at, @sand.grains[i].at)
+  }
+
+  if hand == :lowering and @hand != :lowering { @strokes += 1 }
+  if hand == :lowering { @calm_moments = 0 }
+  @hand = hand
+  @step = (@step + if hand == :hurrying { hurried_steps } else { 1 }) % @path.poses.size
+  if @calm_moments >= moments_to_settle { return }
+
+  if @sand.advance(@lowered()) == 0 {
+    @calm_moments += 1
+  } else {
+    @calm_moments = 0
+    @changes += 1
+    @tally = Tally(@sand.grains)
+  }
+}

@@ -1,0 +1,66 @@
+import ./figures { Figure, Route }
+import ./grain { Color, Grain }
+import ./tray { Spot }
+
+fn sweep_of(grains: List<Grain>, figure: Figure = :rings) -> Sweep {
+  Sweep(Sand(grains), Route { figure, is_clockwise: true }.path())
+}
+
+// Plays once round the whole path, lowering the brush wherever `lowers` says.
+fn play_round(edit sweep: Sweep, lowers: fn(Pose) -> Bool) {
+  for _ in 0..sweep.path.poses.size {
+    sweep.advance(if lowers(sweep.pose(after: 1)) { :lowering } else { :lifting })
+  }
+}
+
+fn is_careful(pose: Pose) -> Bool { pose.is_inward() and pose.at.distance() > 50.0 }
+
+// Grains all over the tray, right up to its rim, but few enough to be quick.
+fn dusting() -> List<Grain> {
+  var grains = List<Grain>()
+  for y in -372..=372 by 12 {
+    for x in -372..=372 by 12 {
+      at = Spot { x, y }
+      if at.is_on_tray() { grains.push(Grain { color: Color.all[grains.size % 6], at }) }
+    }
+  }
+
+  grains
+}
+
+test "a careful player can gather every grain, whatever the figure" {
+  set_time_limit(120s)
+  var sweep = sweep_of(dusting(), each(Figure.all))
+  for _ in 0..2 { play_round(edit sweep, is_careful) }
+  expect sweep.tally.strays == 0 and sweep.tally.heaped == sweep.sand.laid
+}
+
+test "a player who never lifts the brush leaves most of the sand astray" {
+  var sweep = sweep_of(dusting())
+  play_round(edit sweep, _ => true)
+  expect sweep.tally.strays > sweep.sand.grains.size / 2
+  expect sweep.strokes == 1
+}
+
+test "a brush that's never lowered goes round and round, and moves nothing" {
+  var sweep = sweep_of(dusting())
+  for _ in 0..3 { play_round(edit sweep, _ => false) }
+  expect sweep.step == 0 and sweep.strokes == 0 and sweep.sand.grains == dusting()
+}
+
+test "hurrying is four times as fast, and each lowering is a stroke" {
+  var sweep = sweep_of([])
+  hands: [Hand] = [:lowering, :lowering, :hurrying, :lowering, :lifting, :lifting, :lowering]
+  for hand in hands { sweep.advance(hand) }
+  expect sweep.step == 10 and sweep.strokes == 3
+}
+
+test "the tally counts each color in the ring, and the rest as strays" {
+  sweep = sweep_of([
+    Grain { color: :warm, at: Spot { x: 0, y: 108 } },
+    Grain { color: :warm, at: Spot { x: 0, y: 109 } },
+    Grain { color: :deep, at: Spot { x: 5, y: 5 } },
+    Grain { color: :deep, at: Spot { x: -5, y: 5 } },
+  ])
+  expect sweep.tally == Tally { heaped: [0, 1, 0, 0, 2, 0], strays: 1 }
+}

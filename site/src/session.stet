@@ -1,12 +1,36 @@
-// The picture that's on the tray.
+// The picture that's on the tray, and the game that's being played with it.
 import router
+import ./holds
 import ./picture { Number, Picture }
 import ./sand { Sand }
+import ./sweep { Sweep }
+
+// A moment is a sixtieth of a second, however fast the screen is.
+const moment_ms = 1000.0 / 60.0
+
+// After a long frame or a hidden tab, the game carries on from where it was, and doesn't leap.
+const most_moments_in_a_frame = 3.0
 
 pub var picture = Picture(asked_number() else random_number())
-pub var sand = Sand(@picture.grains())
+pub var game = Sweep(Sand(@picture.grains()), @picture.route.path())
+
+// How much of the next moment has gone by, which lets the brush glide between its steps.
+pub var part_moment = 0.0
 
 // An address such as ?picture=12 names a picture.
 fn asked_number() -> Number? { Number.of(try (try router.query("picture")).to_int()) }
 
 fn random_number() -> Number { 1 + Random.below(9999) }
+
+task glide {
+  var last_frame = await Window.next_frame()
+  loop {
+    now = await Window.next_frame()
+    @part_moment += min((now - last_frame) / moment_ms, most_moments_in_a_frame)
+    last_frame = now
+    while @part_moment >= 1.0 {
+      @game.advance(holds.hand)
+      @part_moment -= 1.0
+    }
+  }
+}

@@ -7,8 +7,10 @@ import ./tally { Tally }
 // What the player is doing with the brush. It can be hurried only while it's lifted.
 pub type Hand = lifting | lowering | hurrying
 
-// A hurried brush takes this many steps in a moment.
-const hurried_steps = 4
+// How many steps the brush takes in a moment.
+pub fn Hand.steps(self) -> Size {
+  if self == :hurrying { 4 } else { 1 }
+}
 
 // Once no grain has moved for this many moments, the sand is left alone until it's brushed again.
 const moments_to_settle = 12
@@ -59,7 +61,7 @@ pub fn Sweep.advance(edit self, hand: Hand) {
   if hand == :lowering and @hand != :lowering { @strokes += 1 }
   if hand == :lowering { @calm_moments = 0 }
   @hand = hand
-  @step = (@step + if hand == :hurrying { hurried_steps } else { 1 }) % @path.poses.size
+  @step = (@step + hand.steps()) % @path.poses.size
   if @calm_moments >= moments_to_settle { return }
 
   if @sand.advance(@lowered()) == 0 {

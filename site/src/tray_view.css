@@ -10,6 +10,9 @@
     radial-gradient(closest-side, #0009 95%, transparent 96.2% 98.6%, #0008),
     conic-gradient(from -45deg, #d2ad6a, #7c5c2c 22%, #5a4120 38%, #96743c 50%, #5a4120 62%, #7c5c2c 78%, #d2ad6a);
   box-shadow: 1.5cqmin 2.5cqmin 6cqmin #000a;
+  cursor: pointer;
+  touch-action: none;
+  user-select: none;
 }
 
 .sand {
@@ -17,4 +20,12 @@
   inset: 2%;
   width: 96%;
   height: 96%;
+}
+
+.overlay {
+  position: absolute;
+  inset: -7.5%;
+  width: 115%;
+  max-width: none;
+  height: 115%;
 }

@@ -1,25 +1,81 @@
-// The tray, with the sand on it.
+// The tray. One canvas has the sand, and is painted only when that moves. Another lies over it, for
+// the brush.
 import browser
+import ./brush_art
+import ./holds
 import ./sand_pixels
 import ./session
 
+// The brush's canvas is this many spots across, to leave room beyond the rim.
+const overlay_spots = 920.0
+
+// The brush takes about this long to rise or fall.
+const lift_ms = 70.0
+
 pub view Tray() {
-  <div class="tray">
+  <div
+    class="tray"
+    on.pointerdown={holds.press_pointer(event, :lowering)}
+    on.pointermove={}
+    on.pointerup={holds.release_pointer(event)}
+    on.pointercancel={holds.release_pointer(event)}
+    on.contextmenu.prevent={}
+  >
     <canvas
       class="sand"
       width={sand_pixels.width}
       height={sand_pixels.width}
       role="img"
       aria-label="The sand picture"
-      on.mount={show_sand(element)}
+      on.mount={await show_sand(element)}
     ></canvas>
+    <canvas class="overlay" aria-hidden="true" on.mount={await show_brush(element)}></canvas>
   </div>
 }
 
 fn show_sand(canvas: HTMLCanvasElement) {
   pen = canvas.get_context("2d") else return
   image = pen.create_image_data(sand_pixels.width, sand_pixels.width)
-  (sand, palette) = (session.sand, session.picture.palette)
+  loop {
+    painted = session.game.changes
+    paint_sand(pen, image)
+    while session.game.changes == painted { _ = await Window.next_frame() }
+  }
+}
+
+fn paint_sand(pen: CanvasRenderingContext2D, image: ImageData) {
+  (sand, palette) = (session.game.sand, session.picture.palette)
   image.data.update((edit pixels) => sand_pixels.paint(edit pixels, sand, palette))
   pen.put_image_data(image, 0, 0)
+}
+
+fn show_brush(canvas: HTMLCanvasElement) {
+  pen = canvas.get_context("2d") else return
+  var lift = 1.0, last_frame = await Window.next_frame()
+  loop {
+    clear_to_fit(canvas, pen)
+    brush_art.draw_ring(pen)
+    brush_art.draw_path(pen, session.game)
+    brush_art.draw_brush(pen, session.game, session.part_moment, lift)
+
+    now = await Window.next_frame()
+    change = (now - last_frame) / lift_ms
+    lift = (if holds.hand == :lowering { lift - change } else { lift + change }).clamp(0.0, 1.0)
+    last_frame = now
+  }
+}
+
+// Gives the canvas as many pixels as it covers, and measures its pen in spots from the center.
+fn clear_to_fit(canvas: HTMLCanvasElement, pen: CanvasRenderingContext2D) {
+  pixels = (F64(canvas.client_width) * window.device_pixel_ratio).to_int_clamped(1, 1840)
+  if canvas.width != pixels {
+    canvas.width = pixels
+    canvas.height = pixels
+  }
+
+  scale = F64(pixels) / overlay_spots
+  pen.reset_transform()
+  pen.clear_rect(0, 0, pixels, pixels)
+  pen.translate(F64(pixels) / 2.0, F64(pixels) / 2.0)
+  pen.scale(scale, scale)
 }

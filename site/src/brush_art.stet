@@ -1,0 +1,155 @@
+// Draws what lies over the sand: the ring, the path ahead and the brush. Lengths are in spots, from
+// the center of the tray.
+import browser
+import math { tau }
+import ./brush { Pose, half_width }
+import ./luck { Luck }
+import ./sweep { Sweep }
+import ./tray
+
+const gold = "255 214 120"
+const shadow = "14 12 16"
+
+// The path is shown for this many steps, with a mark at every few.
+const steps_shown = 260
+const steps_between_marks = 7
+
+pub fn draw_ring(pen: CanvasRenderingContext2D) {
+  pen.begin_path()
+  pen.arc(0, 0, tray.ring_radius + 1, 0, tau)
+  outline(pen, "rgb({shadow} / 0.55)", 5.0)
+  outline(pen, "rgb({gold} / 0.9)", 1.6)
+}
+
+// Gold arrows mark the inward strokes, and small gray dots the outward ones.
+pub fn draw_path(pen: CanvasRenderingContext2D, game: Sweep) {
+  first = steps_between_marks - game.step % steps_between_marks
+  for after in first..steps_shown by steps_between_marks {
+    pose = game.pose(after: after)
+    pen.save()
+    move_to(pen, F64(pose.at.x), F64(pose.at.y), heading(pose))
+    pen.global_alpha = min(2.5 * (1.0 - F64(after) / F64(steps_shown)), 1.0)
+    if pose.is_inward() { draw_arrow(pen) } else { draw_dot(pen) }
+    pen.restore()
+  }
+}
+
+fn draw_arrow(pen: CanvasRenderingContext2D) {
+  pen.begin_path()
+  pen.move_to(-3, -6)
+  pen.line_to(3, 0)
+  pen.line_to(-3, 6)
+  outline(pen, "rgb({shadow} / 0.85)", 8.0)
+  outline(pen, "rgb({gold})", 2.8)
+}
+
+fn draw_dot(pen: CanvasRenderingContext2D) {
+  pen.begin_path()
+  pen.arc(0, 0, 2.2, 0, tau)
+  outline(pen, "rgb({shadow} / 0.8)", 5.0)
+  pen.fill_style = "#b9b3ad"
+  pen.fill()
+}
+
+// `lift` runs from 0, on the sand, to 1, in the air, where the brush is nearer the eye and further
+// from its shadow.
+pub fn draw_brush(pen: CanvasRenderingContext2D, game: Sweep, part_moment: F64, lift: F64) {
+  (from, to) = (game.pose(), game.pose(after: game.hand.steps()))
+  x = mix(from.at.x, to.at.x, part_moment)
+  y = mix(from.at.y, to.at.y, part_moment)
+  angle = mix(from.dy, to.dy, part_moment).atan2(mix(from.dx, to.dx, part_moment))
+
+  pen.save()
+  move_to(pen, x + 3.0 + 14.0 * lift, y + 4.0 + 20.0 * lift, angle)
+  draw_shadow(pen, lift)
+  pen.restore()
+
+  pen.save()
+  move_to(pen, x, y, angle)
+  pen.scale(1.0 + 0.1 * lift, 1.0 + 0.1 * lift)
+  draw_bristles(pen, lift)
+  draw_stock(pen)
+  pen.restore()
+}
+
+// A few faint outlines make a soft edge, and cost less than a blur.
+fn draw_shadow(pen: CanvasRenderingContext2D, lift: F64) {
+  trace_stock(pen)
+  pen.rect(-24, -half_width, 20, 2 * half_width)
+  pen.fill_style = "rgb({shadow} / {0.4 - 0.15 * lift})"
+  pen.fill()
+  for ring in 1..=3 {
+    outline(pen, "rgb({shadow} / 0.1)", F64(ring) * (2.0 + 4.0 * lift))
+  }
+}
+
+// The bristles splay when they're pressed on the tray.
+fn draw_bristles(pen: CanvasRenderingContext2D, lift: F64) {
+  pen.fill_style = "#6b5335"
+  pen.fill_rect(-26, 5 - half_width, 17, 2 * half_width - 10)
+  for shade, color in ["#a98b58", "#d8c191", "#f1e3bd"] {
+    pen.begin_path()
+    for bristle in 0..44 {
+      luck = Luck(shade, bristle)
+      side = ((F64(bristle) + luck.first) / 22.0 - 1.0) * F64(half_width)
+      pen.move_to(-26, side * 0.9)
+      pen.line_to(
+        1.0 - 5.0 * luck.second - 4.0 * lift,
+        side * (1.0 - 0.06 * lift) + 2.0 * luck.third - 1.0,
+      )
+    }
+
+    outline(pen, color, 1.3)
+  }
+}
+
+fn draw_stock(pen: CanvasRenderingContext2D) {
+  wood = pen.create_linear_gradient(-110, 0, -22, 0)
+  wood.add_color_stop(0, "#8a5330")
+  wood.add_color_stop(0.7, "#6a3a20")
+  wood.add_color_stop(1, "#4a2614")
+  trace_stock(pen)
+  pen.fill_style = wood
+  pen.fill()
+  outline(pen, "#24120a", 1.5)
+
+  // A line of stitches holds the bristles in.
+  pen.begin_path()
+  for side in 9 - half_width..half_width - 12 by 9 {
+    pen.move_to(-29, side + 1)
+    pen.line_to(-29, side + 5)
+  }
+
+  outline(pen, "#e5c783", 1.6)
+}
+
+// A flat wooden stock, whose shoulders curve in to a short handle.
+fn trace_stock(pen: CanvasRenderingContext2D) {
+  shoulder = half_width - 4
+  pen.begin_path()
+  pen.move_to(-23, -shoulder)
+  pen.line_to(-35, -shoulder)
+  pen.bezier_curve_to(-44, -shoulder, -36, -8, -66, -7)
+  pen.bezier_curve_to(-90, -8, -106, -14, -106, 0)
+  pen.bezier_curve_to(-106, 14, -90, 8, -66, 7)
+  pen.bezier_curve_to(-36, 8, -44, shoulder, -35, shoulder)
+  pen.line_to(-23, shoulder)
+  pen.close_path()
+}
+
+fn move_to(pen: CanvasRenderingContext2D, x: F64, y: F64, angle: F64) {
+  pen.translate(x, y)
+  pen.rotate(angle)
+}
+
+fn outline(pen: CanvasRenderingContext2D, color: Str, width: F64) {
+  pen.stroke_style = color
+  pen.line_width = width
+  pen.line_cap = :round
+  pen.line_join = :round
+  pen.stroke()
+}
+
+fn heading(pose: Pose) -> F64 { F64(pose.dy).atan2(F64(pose.dx)) }
+
+fn mix(from: Int, to: Int, share: F64) -> F64 { F64(from) + F64(to - from) * share }

@@ -1,0 +1,61 @@
+// The keys and pointers that are being held, and what they ask of the brush.
+import ./sweep { Hand }
+
+type Holder = key(Text) | pointer(Int)
+
+// Each is kept apart, so that letting go of one finger doesn't undo what another is doing.
+var holders = Map<Holder, Hand>()
+
+pub live hand = if is_asked(:lowering) {
+  Hand.lowering
+} else if is_asked(:hurrying) {
+  Hand.hurrying
+} else {
+  Hand.lifting
+}
+
+fn is_asked(wanted: Hand) -> Bool { @holders.any((_, asked) => asked == wanted) }
+
+pub fn press_pointer(event: PointerEvent, asked: Hand) {
+  if event.button == 0 { @holders[:pointer(event.id)] = asked }
+}
+
+pub fn release_pointer(event: PointerEvent) { _ = @holders.swap_remove(:pointer(event.id)) }
+
+pub fn press_key(event: KeyEvent, asked: Hand) {
+  if event.ctrl or event.alt or event.meta { return }
+  event.prevent_default()
+  if not event.repeat { @holders[:key(event.key)] = asked }
+}
+
+// Firefox would press the focused button as Space comes up, unless that's prevented too.
+pub fn release_key(event: KeyEvent) {
+  if @holders.swap_remove(:key(event.key)) is not none { event.prevent_default() }
+}
+
+pub fn release_all() { @holders = Map() }
+
+// A key that's let go in another window is never reported.
+task release_on_leaving {
+  loop {
+    await Window.wait_for(["blur"])
+    release_all()
+  }
+}
+
+// A button that acts for as long as it's held, by a pointer or by Enter.
+pub view HoldButton(asked: Hand, children: view(), ...button) {
+  <button
+    ...
+    type="button"
+    aria-pressed={@hand == asked}
+    on.pointerdown={press_pointer(event, asked)}
+    on.pointermove={}
+    on.pointerup={release_pointer(event)}
+    on.pointercancel={release_pointer(event)}
+    on.contextmenu.prevent={}
+    on.keydown.enter={press_key(event, asked)}
+  >
+    children()
+  </button>
+}

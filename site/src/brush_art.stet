@@ -90,7 +90,7 @@ fn draw_bristles(pen: CanvasRenderingContext2D, lift: F64) {
   for shade, color in ["#a98b58", "#d8c191", "#f1e3bd"] {
     pen.begin_path()
     for bristle in 0..44 {
-      luck = Luck(shade, bristle)
+      luck = Luck(u32(shade), bristle)
       side = ((F64(bristle) + luck.first) / 22.0 - 1.0) * F64(half_width)
       pen.move_to(-26, side * 0.9)
       pen.line_to(

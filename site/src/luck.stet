@@ -4,8 +4,8 @@
 // Four numbers, each from 0 up to but not including 1.
 pub data Luck { first: F64, second: F64, third: F64, fourth: F64 }
 
-pub fn Luck.new(turn: Int, grain: Int) -> Luck {
-  bits = scrambled(u32.wrap(turn), u32.wrap(grain))
+pub fn Luck.new(turn: u32, grain: Size) -> Luck {
+  bits = scrambled(turn, u32.wrap(grain))
   Luck {
     first: fraction(bits),
     second: fraction(bits >> 8),

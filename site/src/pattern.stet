@@ -17,7 +17,7 @@ pub fn lay(edit rng: Rng) -> List<Grain> {
   bands = invent_bands(edit rng)
   var grains = List<Grain>()
   for at in scattered_spots(edit rng) {
-    if color_at(bands, at) is some(color) { grains.push(Grain { color, at }) }
+    if color_at(bands, at) is some(color) { grains.push(Grain(color, at)) }
   }
 
   grains

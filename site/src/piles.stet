@@ -2,7 +2,7 @@
 // pile is much deeper than its neighbor's, grains are crowded off it.
 import ./grain { Grain }
 import ./luck { Luck }
-import ./tray { Spot }
+import ./tray { Coordinate, Spot }
 
 pub const cell_width = 4
 pub const cells_across = 192
@@ -25,26 +25,35 @@ pub fn cell_of(spot: Spot) -> Int {
   line_of(spot.y) * cells_across + line_of(spot.x)
 }
 
+// The spot in the middle of a cell.
+pub fn middle_of(cell: Int) -> Spot {
+  middle = cell_width / 2 - margin
+  Spot {
+    x: cell % cells_across * cell_width + middle,
+    y: cell / cells_across * cell_width + middle,
+  }
+}
+
 // The row or the column of cells that a coordinate is in.
-fn line_of(coordinate: Int) -> Int { (coordinate + margin) >> 2 }
+fn line_of(coordinate: Coordinate) -> Int { (coordinate + margin) >> 2 }
 
 pub spec fn depth_at(grains: [Grain], cell: Int) -> Int {
-  grains.count(grain => cell_of(grain.at) == cell)
+  grains.count(grain => cell_of(grain.at()) == cell)
 }
 
 // How many grains are in each cell.
-pub fn depths_of(grains: [Grain]) -> List<Int> {
+pub fn depths_of(grains: [Grain]) -> List<u32> {
   claim result.size == cell_count
   claim every cell in 0..cell_count { result[cell] == depth_at(grains, cell) }
 
-  var depths = List.filled(cell_count, 0)
-  for grain in grains { depths[cell_of(grain.at)] += 1 }
+  var depths = List.filled(cell_count, u32(0))
+  for grain in grains { depths[cell_of(grain.at())] += 1 }
 
   depths
 }
 
 // Where the rest of its pile pushes a grain, if it does.
-pub fn slide(from: Spot, depths: [Int], luck: Luck) -> Spot? {
+pub fn slide(from: Spot, depths: [u32], luck: Luck) -> Spot? {
   proved require from.is_on_tray() and depths.size == cell_count
   claim if result is some(to) {
     to.is_on_tray()
@@ -56,7 +65,7 @@ pub fn slide(from: Spot, depths: [Int], luck: Luck) -> Spot? {
   if not to.is_on_tray() { return none }
 
   depth = depths[cell_of(from)]
-  drop = depth - depths[cell_of(to)]
+  drop = Int(depth) - depths[cell_of(to)]
   if drop <= steepest_slope { return none }
 
   // Every grain of a pile decides at once, so only a share of them may go, or it would overshoot.

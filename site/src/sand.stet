@@ -11,10 +11,10 @@ pub type Sand {
   // How many grains of each color the picture was made with.
   pub readonly laid: List<Int>,
   // How many grains are in each cell of the tray.
-  pub readonly depths: List<Int>,
+  pub readonly depths: List<u32>,
   // How many grains the brush had in front of it at the latest moment.
   pub readonly load: Int = 0,
-  turn: Int = 0,
+  turn: u32 = 0,
 }
   // The number of grains of each color never changes.
   claim @laid.size == Color.all.size
@@ -56,25 +56,26 @@ pub fn Sand.advance(edit self, lowered: Pose?) -> Int {
 
   // A grain moves only when the brush or other grains push it.
   claim every i in 0..before.size {
-    @grains[i].at == before[i].at
-      or is_brushed(lowered, @load, before[i].at, @grains[i].at)
-      or is_crowded_off(before, before[i].at, @grains[i].at)
+    @grains[i].at() == before[i].at()
+      or is_brushed(lowered, @load, before[i].at(), @grains[i].at())
+      or is_crowded_off(before, before[i].at(), @grains[i].at())
   }
 
-  @load = if lowered is some(pose) { strokes.load_of(pose, @grains) } else { 0 }
+  @load = if lowered is some(pose) { strokes.load_of(pose, @depths) } else { 0 }
   var pushed = 0
   for i, edit grain in @grains {
-    depth = @depths[cell_of(grain.at)]
-    if lowered is some(pose) and pose.touches(grain.at) {
-      grain.at = strokes.push(pose, @load, grain.at, depth, Luck(@turn, i)) else continue
+    from = grain.at()
+    depth = @depths[cell_of(from)]
+    if lowered is some(pose) and pose.touches(from) {
+      grain.move_to(strokes.push(pose, @load, from, depth, Luck(@turn, i)) else continue)
       pushed += 1
     } else if depth > piles.steepest_slope {
-      grain.at = piles.slide(grain.at, @depths, Luck(@turn, i)) else continue
+      grain.move_to(piles.slide(from, @depths, Luck(@turn, i)) else continue)
       pushed += 1
     }
   }
 
   @depths = piles.depths_of(@grains)
-  @turn += 1
+  @turn +%= 1
   pushed
 }

@@ -5,14 +5,14 @@ fn layer(left: Int, top: Int, width: Int, height: Int) -> List<Grain> {
   var grains = List<Grain>()
   for y in top..top + height by 2 {
     for x in left..left + width by 2 {
-      grains.push(Grain { color: Color.all[grains.size % 6], at: Spot { x, y } })
+      grains.push(Grain(Color.all[grains.size % 6], Spot { x, y }))
     }
   }
 
   grains
 }
 
-fn tower(count: Int, at: Spot) -> Sand { Sand(List.filled(count, Grain { color: :warm, at })) }
+fn tower(count: Int, at: Spot) -> Sand { Sand(List.filled(count, Grain(:warm, at))) }
 
 test "level sand stays where it is" {
   var sand = Sand(layer(-41, 100, 80, 80))
@@ -33,15 +33,15 @@ test "a tower slumps into a round heap, and comes to rest" {
   expect sand.advance(none) == 0
 
   // A cone of 3,000 grains with this slope has a radius of 28 spots.
-  expect sand.grains.all(grain => grain.at.distance() < 40.0)
-  expect sand.grains.count(grain => grain.at.distance() > 20.0) > 500
+  expect sand.grains.all(grain => grain.at().distance() < 40.0)
+  expect sand.grains.count(grain => grain.at().distance() > 20.0) > 500
 }
 
 test "a pile against the rim stays on the tray" {
   var sand = tower(1000, Spot { x: 372, y: 0 })
   for _ in 0..100 { _ = sand.advance(none) }
-  expect sand.grains.all(grain => grain.at.distance() <= 372.0)
-  expect sand.grains.any(grain => grain.at.x < 360)
+  expect sand.grains.all(grain => grain.at().distance() <= 372.0)
+  expect sand.grains.any(grain => grain.at().x < 360)
 }
 
 // Draws the lowered brush along the x axis, from one place to another.
@@ -55,7 +55,7 @@ fn stroke(edit sand: Sand, from: Int, to: Int) {
 test "an inward stroke carries a light load all the way into the ring" {
   var sand = Sand(layer(260, -60, 60, 120))
   stroke(edit sand, 340, 40)
-  expect sand.grains.size == 1800 and sand.grains.all(grain => grain.at.is_in_ring())
+  expect sand.grains.size == 1800 and sand.grains.all(grain => grain.at().is_in_ring())
 }
 
 test "the sand beside a stroke stays where it is" {
@@ -69,26 +69,26 @@ test "the sand beside a stroke stays where it is" {
 test "an outward stroke throws sand outward, and wider than the brush" {
   var sand = Sand(layer(140, -20, 40, 40))
   stroke(edit sand, 120, 280)
-  expect sand.grains.all(grain => grain.at.distance() > 160.0)
-  expect sand.grains.count(grain => grain.at.y.abs() > 66) > 200
+  expect sand.grains.all(grain => grain.at().distance() > 160.0)
+  expect sand.grains.count(grain => grain.at().y.abs() > 66) > 200
 }
 
 test "a full brush spills at both of its edges, and still brings its load home" {
   var sand = Sand(layer(120, -66, 240, 132))
   stroke(edit sand, 366, 40)
-  strays = sand.grains.filter(grain => not grain.at.is_in_ring())
-  expect strays.count(grain => grain.at.y > 66) > 1000
-  expect strays.count(grain => grain.at.y < -66) > 1000
-  expect strays.count(grain => grain.at.y.abs() < 56) == 0
+  strays = sand.grains.filter(grain => not grain.at().is_in_ring())
+  expect strays.count(grain => grain.at().y > 66) > 1000
+  expect strays.count(grain => grain.at().y < -66) > 1000
+  expect strays.count(grain => grain.at().y.abs() < 56) == 0
   expect sand.grains.size - strays.size > 4500
 }
 
 test "a brush that's held down across the heap scatters some of it, but not most" {
   var sand = tower(20000, Spot { x: 0, y: 0 })
   for _ in 0..100 { _ = sand.advance(none) }
-  expect sand.grains.all(grain => grain.at.is_in_ring())
+  expect sand.grains.all(grain => grain.at().is_in_ring())
   stroke(edit sand, 120, -200)
-  expect 1000 < sand.grains.count(grain => not grain.at.is_in_ring()) < 10000
+  expect 1000 < sand.grains.count(grain => not grain.at().is_in_ring()) < 10000
 }
 
 test "the load is the sand in front of the brush, and nothing once it's lifted" {

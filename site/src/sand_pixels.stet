@@ -11,8 +11,8 @@ pub const width = 2 * margin
 const light_steps = 64
 const ordinary = 40
 
-// `pixels` has four bytes for each pixel, and is clear wherever there's no sand.
-pub fn paint(edit pixels: [u8], sand: Sand, palette: Palette) {
+// `pixels` is left clear wherever there's no sand.
+pub fn paint(edit pixels: [u32], sand: Sand, palette: Palette) {
   shades = shades_of(palette)
   lights = lights_of(sand.depths)
   pixels.fill(0)
@@ -20,17 +20,17 @@ pub fn paint(edit pixels: [u8], sand: Sand, palette: Palette) {
     // Each grain has a glint of its own, and borrows the light of a spot nearby, which hides the
     // edges of the cells.
     quirks = Int(luck.scrambled(0, u32.wrap(i)) & 127)
-    (x, y) = (grain.at.x + margin, grain.at.y + margin)
+    (x, y) = (grain.at().x + margin, grain.at().y + margin)
     cell = ((y + (quirks & 3) - 1) >> 2) * cells_across + ((x + ((quirks >> 2) & 3) - 1) >> 2)
     shade = Int(grain.color) * light_steps + lights[cell] + (quirks >> 4) - 3
 
-    at = 4 * (y * width + x)
-    pixels.store_le32(at, shades[shade + 2])
-    pixels.store_le32(at - 4, shades[shade + 1])
-    pixels.store_le32(at + 4, shades[shade])
-    pixels.store_le32(at - 4 * width, shades[shade + 1])
-    pixels.store_le32(at + 4 * width, shades[shade - 1])
-    pixels.store_le32(at + 4 * width + 4, shades[shade - 4])
+    at = y * width + x
+    pixels[at] = shades[shade + 2]
+    pixels[at - 1] = shades[shade + 1]
+    pixels[at + 1] = shades[shade]
+    pixels[at - width] = shades[shade + 1]
+    pixels[at + width] = shades[shade - 1]
+    pixels[at + width + 1] = shades[shade - 4]
   }
 }
 
@@ -44,19 +44,19 @@ pub fn shades_of(palette: Palette) -> List<u32> {
 
 // The step of light for each cell. The lamp is at the top left, so it lights slopes that face
 // there.
-fn lights_of(depths: [Int]) -> List<Int> {
-  var lights = List.filled(piles.cell_count, ordinary)
+fn lights_of(depths: [u32]) -> List<u8> {
+  var lights = List.filled(piles.cell_count, u8(ordinary))
   for cell in 2 * cells_across + 2..piles.cell_count - 2 * cells_across - 2 {
     if depths[cell] == 0 { continue }
     rise = corner_depth(depths, cell, 1) - corner_depth(depths, cell, -1)
-    lights[cell] = ordinary + (rise / if rise > 0 { 7 } else { 5 }).clamp(-22, 12)
+    lights[cell] = u8(ordinary + (rise / if rise > 0 { 7 } else { 5 }).clamp(-22, 12))
   }
 
   lights
 }
 
 // The sand in four cells toward the bottom right of this one, or toward its top left.
-fn corner_depth(depths: [Int], cell: Int, way: Int) -> Int {
+fn corner_depth(depths: [u32], cell: Int, way: Int) -> Int {
   (across, down) = (way, way * cells_across)
   depths[cell + across]
     + depths[cell + down]

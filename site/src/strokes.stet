@@ -1,7 +1,7 @@
 // How the brush pushes a grain. Loose arithmetic proposes a place for it, and `is_fair` decides.
 import ./brush { Pose, half_width, unit }
-import ./grain { Grain }
 import ./luck { Luck }
+import ./piles
 import ./tray { Spot }
 
 // A brush that's pushing more grains than this is full.
@@ -25,9 +25,17 @@ pub fn stroke_of(pose: Pose, load: Int) -> Stroke {
   if not pose.is_inward() { :scattering } else if load > capacity { :spilling } else { :gathering }
 }
 
-// How many grains the brush has in front of it. Those in the ring have arrived, and don't count.
-pub fn load_of(pose: Pose, grains: [Grain]) -> Int {
-  grains.count(grain => is_in_ridge(pose, grain.at) and not grain.at.is_in_ring())
+// How many grains the brush has in front of it, to the nearest cell. Those in the ring have
+// arrived, and don't count.
+pub fn load_of(pose: Pose, depths: [u32]) -> Int {
+  var load = 0
+  for cell, depth in depths {
+    if depth == 0 { continue }
+    spot = piles.middle_of(cell)
+    if is_in_ridge(pose, spot) and not spot.is_in_ring() { load += depth }
+  }
+
+  load
 }
 
 fn is_in_ridge(pose: Pose, spot: Spot) -> Bool {
@@ -36,7 +44,7 @@ fn is_in_ridge(pose: Pose, spot: Spot) -> Bool {
 
 // Where the brush pushes a grain that it touches, from a cell of this depth. It's none if the grain
 // slips under the bristles.
-pub fn push(pose: Pose, load: Int, from: Spot, depth: Int, luck: Luck) -> Spot? {
+pub fn push(pose: Pose, load: Int, from: Spot, depth: u32, luck: Luck) -> Spot? {
   claim if result is some(to) { is_fair(pose, load, from, to) }
 
   if luck.third >= grip(from, depth) { return none }
@@ -60,7 +68,7 @@ pub fn is_fair(pose: Pose, load: Int, from: Spot, to: Spot) -> Bool {
 }
 
 // The chance that the bristles catch a grain.
-fn grip(spot: Spot, depth: Int) -> F64 {
+fn grip(spot: Spot, depth: u32) -> F64 {
   max((spot.distance() - heap_crown) / (heap_foot - heap_crown), skimmed_depth / F64(depth))
 }
 

@@ -53,9 +53,9 @@ pub fn Sweep.advance(edit self, hand: Hand) {
 
   // A grain moves only when the lowered brush or other grains push it.
   claim every i in 0..before.size {
-    @sand.grains[i].at == before[i].at
-      or is_brushed(@lowered(), @sand.load, before[i].at, @sand.grains[i].at)
-      or is_crowded_off(before, before[i].at, @sand.grains[i].at)
+    @sand.grains[i].at() == before[i].at()
+      or is_brushed(@lowered(), @sand.load, before[i].at(), @sand.grains[i].at())
+      or is_crowded_off(before, before[i].at(), @sand.grains[i].at())
   }
 
   if hand == :lowering and @hand != :lowering { @strokes += 1 }

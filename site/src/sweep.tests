@@ -21,7 +21,7 @@ fn dusting() -> List<Grain> {
   for y in -372..=372 by 12 {
     for x in -372..=372 by 12 {
       at = Spot { x, y }
-      if at.is_on_tray() { grains.push(Grain { color: Color.all[grains.size % 6], at }) }
+      if at.is_on_tray() { grains.push(Grain(Color.all[grains.size % 6], at)) }
     }
   }
 
@@ -57,10 +57,10 @@ test "hurrying is four times as fast, and each lowering is a stroke" {
 
 test "the tally counts each color in the ring, and the rest as strays" {
   sweep = sweep_of([
-    Grain { color: :warm, at: Spot { x: 0, y: 108 } },
-    Grain { color: :warm, at: Spot { x: 0, y: 109 } },
-    Grain { color: :deep, at: Spot { x: 5, y: 5 } },
-    Grain { color: :deep, at: Spot { x: -5, y: 5 } },
+    Grain(:warm, Spot { x: 0, y: 108 }),
+    Grain(:warm, Spot { x: 0, y: 109 }),
+    Grain(:deep, Spot { x: 5, y: 5 }),
+    Grain(:deep, Spot { x: -5, y: 5 }),
   ])
   expect sweep.tally == Tally { heaped: [0, 1, 0, 0, 2, 0], strays: 1 }
 }

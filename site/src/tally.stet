@@ -5,13 +5,13 @@ import ./grain { Color, Grain }
 pub data Tally { heaped: List<Int>, strays: Int }
 
 pub spec fn Tally.is_of(self, grains: [Grain]) -> Bool {
-  @strays == grains.count(grain => not grain.at.is_in_ring())
+  @strays == grains.count(grain => not grain.at().is_in_ring())
     and @heaped.size == Color.all.size
     and every color: Color { @heaped[Int(color)] == heaped_in(grains, color) }
 }
 
 pub spec fn heaped_in(grains: [Grain], color: Color) -> Int {
-  grains.count(grain => grain.color == color and grain.at.is_in_ring())
+  grains.count(grain => grain.color == color and grain.at().is_in_ring())
 }
 
 pub fn Tally.new(grains: [Grain]) -> Tally {
@@ -19,7 +19,7 @@ pub fn Tally.new(grains: [Grain]) -> Tally {
 
   var heaped = List.filled(Color.all.size, 0), strays = 0
   for grain in grains {
-    if grain.at.is_in_ring() { heaped[Int(grain.color)] += 1 } else { strays += 1 }
+    if grain.at().is_in_ring() { heaped[Int(grain.color)] += 1 } else { strays += 1 }
   }
 
   Tally { heaped, strays }

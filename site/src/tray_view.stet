@@ -35,18 +35,14 @@ pub view Tray() {
 
 fn show_sand(canvas: HTMLCanvasElement) {
   pen = canvas.get_context("2d") else return
-  image = pen.create_image_data(sand_pixels.width, sand_pixels.width)
+  var pixels = List.filled(sand_pixels.width * sand_pixels.width, u32(0))
   loop {
     painted = session.game.changes
-    paint_sand(pen, image)
+    sand_pixels.paint(edit pixels, session.game.sand, session.picture.palette)
+    bytes = Uint8ClampedArray(Uint32Array(pixels).buffer)
+    pen.put_image_data(ImageData(bytes, sand_pixels.width), 0, 0)
     while session.game.changes == painted { _ = await Window.next_frame() }
   }
-}
-
-fn paint_sand(pen: CanvasRenderingContext2D, image: ImageData) {
-  (sand, palette) = (session.game.sand, session.picture.palette)
-  image.data.update((edit pixels) => sand_pixels.paint(edit pixels, sand, palette))
-  pen.put_image_data(image, 0, 0)
 }
 
 fn show_brush(canvas: HTMLCanvasElement) {

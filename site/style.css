@@ -16,20 +16,62 @@ body { margin: 0; background: var(--night) }
 
 main {
   display: grid;
-  grid-template-columns: minmax(0, 1fr) 23rem;
-  height: 100dvh;
+  grid-template: "stage header" auto "stage panel" auto / minmax(0, 1fr) 24rem;
+  min-height: 100dvh;
   color: var(--ink);
   background: radial-gradient(circle at 38% 42%, #2b2322, var(--night) 70%);
 }
 
-h1, h2 { font-weight: 400; line-height: 1.15 }
+main > header { grid-area: header; align-self: end; padding: 1.5rem 2.5rem 1.4rem 0.5rem }
+main > header p { margin: 0.7rem 0 0; color: var(--faint-ink); font-size: 0.92rem }
+main > header em { color: var(--brass); font-style: normal }
+h1 { font-size: 1.9rem; font-weight: 400; line-height: 1.1; letter-spacing: -0.01em }
 
 .stage {
-  position: relative;
+  position: sticky;
+  top: 0;
+  grid-area: stage;
   display: grid;
   place-items: center;
+  height: 100dvh;
   overflow: hidden;
   container-type: size;
 }
 
-.panel { padding: 2rem 2.5rem 2rem 1.5rem }
+.panel {
+  grid-area: panel;
+  display: grid;
+  gap: 1.4rem;
+  align-content: start;
+  padding: 0 2.5rem 1.5rem 0.5rem;
+}
+
+.controls { display: grid; grid-template-columns: 1fr auto; gap: 0.8rem 0.5rem }
+.controls > :first-child { grid-column: 1 / -1 }
+
+.controls button {
+  height: 3.4rem;
+  padding-inline: 1.1rem;
+  font-size: 1rem;
+  touch-action: none;
+  user-select: none;
+  -webkit-user-select: none;
+}
+
+.controls button[aria-pressed="true"] { translate: 0 2px; filter: brightness(0.85) }
+.controls kbd { border: 1px solid; color: inherit; background: none; box-shadow: none; opacity: 0.7 }
+
+@media (hover: none) {
+  .controls kbd { display: none }
+}
+
+/* On an upright screen, the tray comes between the words and the buttons. */
+@media (max-aspect-ratio: 1/1), (max-width: 600px) {
+  main { grid-template: "header" auto "stage" auto "panel" 1fr / minmax(0, 1fr) }
+  main > header, .panel { justify-self: center; width: min(100%, 36rem) }
+  main > header { padding: 1rem 1.25rem 0 }
+  main > header p { margin-top: 0.4rem; font-size: 0.85rem }
+  h1 { font-size: 1.5rem }
+  .stage { position: relative; height: min(100vw, 56svh) }
+  .panel { gap: 1rem; padding: 0 1.25rem 1.5rem }
+}

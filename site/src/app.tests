@@ -1,4 +1,5 @@
-import test_tabs { BrowserTab, css, open_blank_tab, open_tab, wait }
+import test_tabs { css, open_tab }
+import ./player { is_lowered, open_picture }
 
 with test_tabs
 
@@ -8,16 +9,6 @@ test "the page opens on a picture, with bare tray round it" {
   expect tab.color_at(css(".sand"), box.width * 0.5, box.height * 0.25).a == 255
   expect tab.color_at(css(".sand"), box.width * 0.5, box.height * 0.02).a == 0
 }
-
-// Twenty frames a second keeps the game at its full speed, and makes a test cheaper.
-fn open_picture(number: Int) -> BrowserTab {
-  tab = open_blank_tab()
-  tab.set_frame_rate(20)
-  tab.visit("/?picture={number}")
-  tab
-}
-
-fn is_lowered(tab: BrowserTab) -> Bool { tab.attribute("Hold to sweep", "aria-pressed") == "true" }
 
 test "Space, the tray and the button each hold the brush down" {
   tab = open_picture(1)

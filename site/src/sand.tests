@@ -1,4 +1,5 @@
 import ./brush { unit }
+import ./strokes { capacity }
 
 // Sand as it lies in a picture, with a grain at every other spot of a rectangle.
 fn layer(left: Int, top: Int, width: Int, height: Int) -> List<Grain> {
@@ -80,7 +81,7 @@ test "a full brush spills at both of its edges, and still brings its load home" 
   expect strays.count(grain => grain.at().y > 66) > 1000
   expect strays.count(grain => grain.at().y < -66) > 1000
   expect strays.count(grain => grain.at().y.abs() < 56) == 0
-  expect sand.grains.size - strays.size > 4500
+  expect sand.grains.size - strays.size > capacity * 9 / 10
 }
 
 test "a brush that's held down across the heap scatters some of it, but not most" {

@@ -5,7 +5,7 @@ import ./piles
 import ./tray { Spot }
 
 // A brush that's pushing more grains than this is full.
-pub const capacity = 5000
+pub const capacity = 3000
 
 // The ridge of sand that the brush pushes is at most this deep, from front to back.
 const deepest_ridge = 26
@@ -13,11 +13,12 @@ const deepest_ridge = 26
 // No push takes a grain further than this along either axis.
 pub const longest_push = 80
 
-// The brush starts to ride up over the heap at the first of these distances from the center. From
-// the second inward, it moves only about `skimmed_depth` grains from each cell.
-const heap_foot = 92.0
-const heap_crown = 48.0
+// The brush rides up over the heap, and is sure only of this many grains from each cell of it.
 const skimmed_depth = 7.0
+
+// On the way in, it starts to lose its grip at the first of these distances from the center.
+const heap_foot = 90.0
+const heap_crown = 12.0
 
 pub type Stroke = gathering | spilling | scattering
 
@@ -47,7 +48,7 @@ fn is_in_ridge(pose: Pose, spot: Spot) -> Bool {
 pub fn push(pose: Pose, load: Int, from: Spot, depth: u32, luck: Luck) -> Spot? {
   claim if result is some(to) { is_fair(pose, load, from, to) }
 
-  if luck.third >= grip(from, depth) { return none }
+  if luck.third >= grip(pose, from, depth) { return none }
   aside = F64(pose.aside(from)) / F64(unit)
   to = match stroke_of(pose, load) {
     :gathering => gathered(pose, load, aside, luck)
@@ -68,8 +69,11 @@ pub fn is_fair(pose: Pose, load: Int, from: Spot, to: Spot) -> Bool {
 }
 
 // The chance that the bristles catch a grain.
-fn grip(spot: Spot, depth: u32) -> F64 {
-  max((spot.distance() - heap_crown) / (heap_foot - heap_crown), skimmed_depth / F64(depth))
+fn grip(pose: Pose, spot: Spot, depth: u32) -> F64 {
+  if not spot.is_in_ring() { return 1.0 }
+  skim = skimmed_depth / F64(depth)
+  if not pose.is_inward() { return skim }
+  max(skim, (spot.distance() - heap_crown) / (heap_foot - heap_crown))
 }
 
 // The grain rolls into the ridge, which is deepest in the middle, and a little away from the edges.

@@ -1,0 +1,31 @@
+// What the page says about the brush.
+import ./strokes
+import ./sweep { Sweep }
+
+pub table Advice | words: Str {
+  wait           | "Let it glide for now."
+  lower          | "Heading in. Hold to gather."
+  gathering      | "Gathering."
+  spilling       | "Full, and spilling at the edges."
+  arrived        | "At the center. Let go."
+  scattering     | "Scattering. Let go."
+  done           | "Every grain is in the heap."
+}
+
+// This far from the center, a person has just time to let go before the brush heads out again.
+const arrival = 45.0
+
+pub fn advice_for(game: Sweep) -> Advice {
+  pose = game.pose()
+  has_arrived = pose.at.distance() < arrival
+  if game.hand != :lowering {
+    if game.tally.strays == 0 { return :done }
+    return if pose.is_inward() and not has_arrived { :lower } else { :wait }
+  }
+
+  match strokes.stroke_of(pose, game.sand.load) {
+    :scattering => :scattering
+    :spilling => :spilling
+    :gathering => if has_arrived { :arrived } else { :gathering }
+  }
+}

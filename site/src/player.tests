@@ -1,0 +1,38 @@
+// Steps that the page tests share.
+import test_tabs { BrowserTab, becomes_true, css, open_blank_tab, wait }
+
+// Twenty frames a second keeps the game at its full speed, and makes a test cheaper.
+pub fn open_picture(number: Int) -> BrowserTab {
+  tab = open_blank_tab()
+  tab.set_frame_rate(20)
+  tab.visit("/?picture={number}")
+  tab
+}
+
+pub fn is_lowered(tab: BrowserTab) -> Bool {
+  tab.attribute("Hold to sweep", "aria-pressed") == "true"
+}
+
+pub fn advice(tab: BrowserTab) -> Text { tab.texts(css(".advice")).join("") }
+
+pub fn wait_for_advice(tab: BrowserTab, words: Str) {
+  expect becomes_true(8s, () => advice(tab) == words)
+}
+
+// Does what the page says, for one stroke.
+pub fn gather(tab: BrowserTab) {
+  wait_for_advice(tab, "Heading in. Hold to gather.")
+  tab.key_down("space")
+  expect becomes_true(8s, () => advice(tab).ends_with("Let go."))
+  tab.key_up("space")
+  wait(100ms)
+}
+
+// The numbers that the page shows in these elements, such as 1234 for "1,234".
+pub fn numbers(tab: BrowserTab, selector: Str) -> List<Int> {
+  tab.texts(css(selector)).map(text => {
+    text.cut(' ').0.replace(",", "").to_int() else panic("{text} isn't a number")
+  })
+}
+
+pub fn strays(tab: BrowserTab) -> Int { numbers(tab, ".strays")[0] }

@@ -1,0 +1,60 @@
+// The figures beside the tray.
+import ./advice { advice_for }
+import ./grain { Color }
+import ./palettes { Pigment }
+import ./session
+import ./strokes { capacity }
+
+pub view Score() {
+  live strays = session.game.tally.strays
+  live strokes = session.game.strokes
+
+  <dl class="score">
+    <div><dt>"Stray grains"</dt><dd class="strays">{@strays.with_commas()}</dd></div>
+    <div><dt>"Strokes"</dt><dd class="strokes">{@strokes.with_commas()}</dd></div>
+  </dl>
+}
+
+pub view Heap() {
+  <section class="heap">
+    <h2>"In the heap"</h2>
+    <ul>
+      for color in Color.all {
+        <Share
+          pigment={palettes.pigment(session.picture.palette, color)}
+          heaped={session.game.tally.heaped[Int(color)]}
+          laid={session.game.sand.laid[Int(color)]}
+        />
+      }
+    </ul>
+  </section>
+}
+
+view Share(pigment: Pigment, heaped: Int, laid: Int) {
+  <li>
+    <span>{pigment.name}</span>
+    <span class="bar">
+      <span
+        style.width="{100 * heaped / max(laid, 1)}%"
+        style.background-color="rgb({pigment.rgb >> 16} {(pigment.rgb >> 8) & 255} {pigment.rgb & 255})"
+      ></span>
+    </span>
+    <span class="count">{heaped.with_commas()}<small>" of {laid.with_commas()}"</small></span>
+  </li>
+}
+
+pub view BrushState() {
+  live advice = advice_for(session.game)
+  live percent = if @advice == :scattering {
+    0
+  } else {
+    min(100 * session.game.sand.load / capacity, 100)
+  }
+
+  <div class="brush-state" data-advice={@advice.name}>
+    <p class="advice">{@advice.words}</p>
+    <span class="bar" role="meter" aria-label="How full the brush is" aria-valuenow={@percent}>
+      <span style.width="{@percent}%"></span>
+    </span>
+  </div>
+}

@@ -1,0 +1,67 @@
+import test_tabs { css, role, wait }
+import ./picture { Picture }
+import ./player { advice, gather, numbers, open_picture, strays, wait_for_advice }
+
+with test_tabs
+
+test "the figures start as a count of the picture's own grains" {
+  grains = Picture(1).grains()
+  inside = grains.filter(grain => F64(grain.at().x).hypot(F64(grain.at().y)) <= 108.0)
+  names = ["Shell", "Amber", "Coral", "Azure", "Petrol", "Turquoise"]
+  rows = Color.all.map(color => {
+    heaped = inside.count(grain => grain.color == color).with_commas()
+    laid = grains.count(grain => grain.color == color).with_commas()
+    "{heaped} of {laid}"
+  })
+
+  tab = open_picture(1)
+  expect strays(tab) == grains.size - inside.size
+  expect numbers(tab, ".strokes") == [0]
+  expect tab.texts(css(".heap li > :first-child")) == names.map(name => Text(name))
+  expect tab.texts(css(".heap .count")) == rows
+}
+
+test "an inward stroke moves strays into the heap, and no grain goes missing" {
+  set_time_limit(120s)
+  tab = open_picture(1)
+  before = strays(tab)
+  total = before + numbers(tab, ".heap .count").sum()
+  gather(tab)
+  expect 2000 < before - strays(tab) < 6000
+  expect strays(tab) + numbers(tab, ".heap .count").sum() == total
+  expect numbers(tab, ".strokes") == [1]
+}
+
+test "an outward stroke makes more strays, and the page says to let go" {
+  set_time_limit(120s)
+  tab = open_picture(1)
+  before = strays(tab)
+  expect advice(tab) == "Let it glide for now."
+  tab.key_down("space")
+  wait(1s)
+  expect advice(tab) == "Scattering. Let go."
+  expect strays(tab) > before + 1000
+}
+
+test "the brush fills, spills, and is empty again once it's lifted" {
+  set_time_limit(120s)
+  tab = open_picture(1)
+  fullness = css("[role=meter]")
+  wait_for_advice(tab, "Heading in. Hold to gather.")
+  tab.key_down("space")
+  wait_for_advice(tab, "Gathering.")
+  expect 0 < ((tab.attribute(fullness, "aria-valuenow") else "").to_int() else 0) < 50
+  wait_for_advice(tab, "Full, and spilling at the edges.")
+  expect tab.attribute(fullness, "aria-valuenow") == "100"
+  tab.key_up("space")
+  wait(100ms)
+  expect tab.attribute(fullness, "aria-valuenow") == "0"
+}
+
+test "a color's bar shows its share, in that color" {
+  tab = open_picture(1)
+  heaped = numbers(tab, ".heap .count")[2]
+  laid = Picture(1).grains().count(grain => grain.color == :bold)
+  style = tab.attribute(css(".heap li:nth-child(3) .bar span"), "style") else ""
+  expect style.contains("width: {100 * heaped / laid}%") and style.contains("240, 106, 85")
+}

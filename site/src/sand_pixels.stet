@@ -8,8 +8,8 @@ import ./sand { Sand }
 pub const width = 2 * margin
 
 // Light comes in this many steps, and level sand is at the one that's `ordinary`.
-const light_steps = 64
-const ordinary = 40
+pub const light_steps = 64
+pub const ordinary = 40
 
 // `pixels` is left clear wherever there's no sand.
 pub fn paint(edit pixels: [u32], sand: Sand, palette: Palette) {

@@ -61,6 +61,11 @@ h1 { font-size: 1.9rem; font-weight: 400; line-height: 1.1; letter-spacing: -0.0
 .controls button[aria-pressed="true"] { translate: 0 2px; filter: brightness(0.85) }
 .controls kbd { border: 1px solid; color: inherit; background: none; box-shadow: none; opacity: 0.7 }
 
+.choices { display: flex; flex-wrap: wrap; gap: 0.5rem }
+.choices > :first-child { flex: 1 }
+.choices button { min-height: 2.6rem }
+h1:focus { outline: none }
+
 @media (hover: none) {
   .controls kbd { display: none }
 }

@@ -1,6 +1,6 @@
 // What the page says about the brush.
 import ./strokes
-import ./sweep { Sweep }
+import ./sweep { Hand, Sweep }
 
 pub table Advice | words: Str {
   wait           | "Let it glide for now."
@@ -15,10 +15,10 @@ pub table Advice | words: Str {
 // This far from the center, a person has just time to let go before the brush heads out again.
 const arrival = 45.0
 
-pub fn advice_for(game: Sweep) -> Advice {
+pub fn advice_for(game: Sweep, hand: Hand) -> Advice {
   pose = game.pose()
   has_arrived = pose.at.distance() < arrival
-  if game.hand != :lowering {
+  if hand != :lowering {
     if game.tally.strays == 0 { return :done }
     return if pose.is_inward() and not has_arrived { :lower } else { :wait }
   }

@@ -1,33 +1,75 @@
+// The page has two screens: sweeping the picture, and pouring the heap.
+import widgets/dialog
 import ./holds { HoldButton }
 import ./readouts
+import ./session
+import ./stream_view { Stream }
 import ./tray_view { Tray }
+
+live strays = session.game.tally.strays
 
 view Page() {
   <main class="dark" on.keydown={hear_key(event)} on.keyup={holds.release_key(event)}>
-    <header>
-      <h1>"Sweeping the Sand Picture"</h1>
-      <p>
-        "Gather it all inside the ring. Hold the brush down along the "<em>"gold arrows"</em>
-        ", and let go at the center. Outward strokes scatter, and a full brush spills. Take as long as you like."
-      </p>
-    </header>
-    <div class="stage"><Tray/></div>
-    <div class="panel">
-      <readouts.Score/>
-      <div class="controls">
-        <readouts.BrushState/>
-        <HoldButton asked={:lowering} class="primary" aria-label="Hold to sweep">
-          "Hold to sweep"<kbd>"Space"</kbd>
-        </HoldButton>
-        <HoldButton asked={:hurrying} aria-label="Hold to hurry">"Hurry"<kbd>"→"</kbd></HoldButton>
-      </div>
-      <readouts.Heap/>
-    </div>
+    if session.pouring is none { <Sweeping/> } else { <Poured/> }
+    <dialog.ConfirmDialog/>
   </main>
 }
 
-// Space is the brush wherever the focus is. Enter still presses a button.
+// While there's a brush, Space lowers it wherever the focus is. Enter still presses a button.
 fn hear_key(event: KeyEvent) {
+  if session.pouring is not none { return }
   if event.key == " " { holds.press_key(event, :lowering) }
   if event.key == "ArrowRight" { holds.press_key(event, :hurrying) }
+}
+
+view Sweeping() {
+  <header>
+    <h1>"Sweeping the Sand Picture"</h1>
+    <p>
+      "Gather it all inside the ring. Hold the brush down along the "
+      <em>"gold arrows"</em>
+      ", and let go at the center. Outward strokes scatter, and a full brush spills. "
+      "Take as long as you like."
+    </p>
+  </header>
+  <div class="stage"><Tray/></div>
+  <div class="panel">
+    <readouts.Score/>
+    <div class="controls">
+      <readouts.BrushState/>
+      <HoldButton asked={:lowering} class="primary" aria-label="Hold to sweep">
+        "Hold to sweep"<kbd>"Space"</kbd>
+      </HoldButton>
+      <HoldButton asked={:hurrying} aria-label="Hold to hurry">"Hurry"<kbd>"→"</kbd></HoldButton>
+    </div>
+    <readouts.Heap title="In the heap"/>
+    <div class="choices">
+      <button class.primary={@strays == 0} on.click={session.offer_to_pour()}>
+        "Pour into the stream"
+      </button>
+    </div>
+  </div>
+}
+
+view Poured() {
+  live heaped = session.game.tally.heaped.sum()
+
+  <header>
+    <h1 tabindex="-1" autofocus>{verdict(@strays)}</h1>
+    <p>
+      "The stream takes {@heaped.with_noun("grain", "grains")}, in the colors that you gathered."
+    </p>
+  </header>
+  <div class="stage"><Stream/></div>
+  <div class="panel">
+    <readouts.Score/>
+    <readouts.Heap title="Given to the stream"/>
+  </div>
+}
+
+table verdict(left: Int) -> Str {
+  0          => "Not a grain is left"
+  1..=99     => "Almost nothing is left"
+  100..=4999 => "A little dust remains"
+  else       => "Some of the picture stays"
 }

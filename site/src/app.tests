@@ -1,5 +1,5 @@
-import test_tabs { css, open_tab }
-import ./player { is_lowered, open_picture }
+import test_tabs { css, open_tab, wait }
+import ./player { advice, is_lowered, numbers, open_picture, pour, strays }
 
 with test_tabs
 
@@ -62,3 +62,57 @@ test "sweeping wins over hurrying, which goes on afterward" {
   tab.key_up("space")
   expect tab.attribute("Hold to hurry", "aria-pressed") == "true"
 }
+
+test "the question before pouring lifts the brush and holds the game, which can then go on" {
+  set_time_limit(120s)
+  tab = open_picture(1)
+  tab.key_down("space")
+  wait(300ms)
+  tab.click("Pour into the stream")
+  left = strays(tab)
+  wait(3s)
+  expect strays(tab) == left
+  expect tab.is_visible("This ends the sweeping, with {left.with_commas()} grains still astray.")
+
+  tab.click("Keep sweeping")
+  expect not is_lowered(tab) and advice(tab) == "Let it glide for now."
+  wait(2500ms)
+  expect advice(tab) == "Heading in. Hold to gather."
+}
+
+test "pouring gives the stream the heap, and ends the sweeping" {
+  set_time_limit(120s)
+  tab = open_picture(1)
+  (left, heap) = (strays(tab), numbers(tab, ".heap .count"))
+  pour(tab)
+  expect tab.is_focused(css("h1", text: "Some of the picture stays"))
+  expect tab.has_text(css("main > header"), "The stream takes {heap.sum().with_commas()} grains")
+
+  tab.key_down("space")
+  wait(1s)
+  expect strays(tab) == left and numbers(tab, ".heap .count") == heap
+  expect numbers(tab, ".strokes") == [0]
+}
+
+test "the stream shows sand in the bowl, and later shows it gone" {
+  set_time_limit(120s)
+  tab = open_picture(1)
+
+  // At this size, the stage shows the scene pixel for pixel.
+  tab.resize(1464, 840)
+  pour(tab)
+  wait(100ms)
+  expect any x in 220..230 { tab.color_at(css(".drops"), F64(x), 175.0).a == 255 }
+  wait(4s)
+  expect every x in 220..230 { tab.color_at(css(".drops"), F64(x), 175.0).a == 0 }
+  expect any x in 245..260 { tab.color_at(css(".drops"), F64(x), 320.0).a == 255 }
+}
+
+expect [0, 1, 99, 100, 4999, 5000].map(left => Text(verdict(left))) == [
+  "Not a grain is left",
+  "Almost nothing is left",
+  "Almost nothing is left",
+  "A little dust remains",
+  "A little dust remains",
+  "Some of the picture stays",
+]

@@ -4,6 +4,7 @@ import browser
 import math { tau }
 import ./brush { Pose, half_width }
 import ./luck { Luck }
+import ./pens { outline }
 import ./sweep { Sweep }
 import ./tray
 
@@ -140,14 +141,6 @@ fn trace_stock(pen: CanvasRenderingContext2D) {
 fn move_to(pen: CanvasRenderingContext2D, x: F64, y: F64, angle: F64) {
   pen.translate(x, y)
   pen.rotate(angle)
-}
-
-fn outline(pen: CanvasRenderingContext2D, color: Str, width: F64) {
-  pen.stroke_style = color
-  pen.line_width = width
-  pen.line_cap = :round
-  pen.line_join = :round
-  pen.stroke()
 }
 
 fn heading(pose: Pose) -> F64 { F64(pose.dy).atan2(F64(pose.dx)) }

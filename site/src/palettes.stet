@@ -32,6 +32,9 @@ pub table pigment(palette: Palette, color: Color) -> Pigment {
   :dusk    | :fresh => Pigment { name: "Jade", rgb: 0x42b8b0 }
 }
 
+// Its red, green and blue, as CSS's `rgb()` takes them.
+pub fn Pigment.channels(self) -> Text { "{@rgb >> 16} {(@rgb >> 8) & 255} {@rgb & 255}" }
+
 // The pigment as a canvas's pixel, with red in the low byte, under a light where 1 is ordinary.
 pub fn Pigment.lit(self, light: F64) -> u32 {
   red = channel(@rgb >> 16, light)

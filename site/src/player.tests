@@ -35,4 +35,9 @@ pub fn numbers(tab: BrowserTab, selector: Str) -> List<Int> {
   })
 }
 
+pub fn pour(tab: BrowserTab) {
+  tab.click("Pour into the stream")
+  tab.click("Pour")
+}
+
 pub fn strays(tab: BrowserTab) -> Int { numbers(tab, ".strays")[0] }

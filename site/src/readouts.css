@@ -31,7 +31,7 @@ dt, h2 {
 .count small { color: var(--faint-ink); font-size: inherit }
 
 .bar { display: block; height: 6px; overflow: hidden; border-radius: 3px; background: #ffffff14 }
-.bar span { display: block; height: 100%; border-radius: inherit }
+.bar span { display: block; height: 100%; border-radius: inherit; box-shadow: inset 0 0 0 1px #fff3 }
 
 .brush-state { --tone: var(--brass) }
 .brush-state[data-advice="wait"] { --tone: var(--faint-ink) }

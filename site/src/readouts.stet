@@ -1,6 +1,7 @@
 // The figures beside the tray.
 import ./advice { advice_for }
 import ./grain { Color }
+import ./holds
 import ./palettes { Pigment }
 import ./session
 import ./strokes { capacity }
@@ -15,9 +16,9 @@ pub view Score() {
   </dl>
 }
 
-pub view Heap() {
+pub view Heap(title: Str) {
   <section class="heap">
-    <h2>"In the heap"</h2>
+    <h2>{title}</h2>
     <ul>
       for color in Color.all {
         <Share
@@ -44,8 +45,8 @@ view Share(pigment: Pigment, heaped: Int, laid: Int) {
 }
 
 pub view BrushState() {
-  live advice = advice_for(session.game)
-  live percent = if @advice == :scattering {
+  live advice = advice_for(session.game, holds.hand)
+  live percent = if holds.hand != :lowering or @advice == :scattering {
     0
   } else {
     min(100 * session.game.sand.load / capacity, 100)

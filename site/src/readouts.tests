@@ -49,7 +49,8 @@ test "the brush fills, spills, and is empty again once it's lifted" {
   fullness = css("[role=meter]")
   wait_for_advice(tab, "Heading in. Hold to gather.")
   tab.key_down("space")
-  wait_for_advice(tab, "Gathering.")
+  expect advice(tab) == "Gathering."
+  wait(100ms)
   expect 0 < ((tab.attribute(fullness, "aria-valuenow") else "").to_int() else 0) < 50
   wait_for_advice(tab, "Full, and spilling at the edges.")
   expect tab.attribute(fullness, "aria-valuenow") == "100"

@@ -9,6 +9,9 @@ import ./stream { Point, height, width }
 
 const fall_seconds = 0.45
 
+// The slowest grain keeps up with this share of the current.
+const slowest = 0.8
+
 // The rest of the grains in the bowl are hidden under this many.
 const most_seen_in_bowl = 9000
 
@@ -19,16 +22,24 @@ pub fn paint(edit pixels: [u32], pouring: Pouring, palette: Palette) {
   paint_fallen(edit pixels, pouring, shades)
 }
 
+// Whether even the slowest of the last grains has left the scene.
+pub fn has_run_clear(pouring: Pouring) -> Bool {
+  (pouring.age_at(1.0) - fall_seconds) * stream.current * slowest > F64(width) - stream.splash.x
+}
+
 // The heap shrinks, and slides toward the lip.
 fn paint_bowl(edit pixels: [u32], pouring: Pouring, shades: [u32]) {
   drops = pouring.drops
-  radius = min(1.6 * F64(drops.size - pouring.fallen()).cbrt(), stream.bowl_radius - 18.0)
-  slide = (1.0 - radius / stream.bowl_radius) * (pouring.age_at(0.0) + 1.0).clamp(0.0, 1.0)
+  radius = min(1.5 * F64(drops.size - pouring.fallen()).cbrt(), stream.bowl_radius - 24.0)
+  slide = (1.0 - 1.1 * radius / stream.bowl_radius) * (pouring.age_at(0.0) + 1.0).clamp(0.0, 1.0)
   center_x = stream.bowl.x + (stream.lip.x - stream.bowl.x) * slide
   center_y = stream.bowl.y + (stream.lip.y - stream.bowl.y) * slide
   for i in max(pouring.fallen(), drops.size - most_seen_in_bowl)..drops.size {
     luck = Luck(0, i)
-    (out, angle) = (luck.first.sqrt() * radius, (luck.second + luck.third / 256.0) * tau)
+    (out, angle) = (
+      luck.first.sqrt() * radius * (1.0 + 0.2 * luck.fourth.powi(6)),
+      (luck.second + luck.third / 256.0) * tau,
+    )
     (dx, dy) = (angle.cos(), angle.sin())
     light = (F64(ordinary - 4) - 9.0 * (dx + dy)).to_int_clamped(0, light_steps - 1)
     at = Point { x: center_x + dx * out, y: center_y + dy * out }
@@ -47,7 +58,9 @@ fn paint_fallen(edit pixels: [u32], pouring: Pouring, shades: [u32]) {
       ribbons[color].carried(age - fall_seconds, luck) else continue
     }
 
-    plot(edit pixels, at, shades[color * light_steps + ordinary - 5 + (i & 15)])
+    // The darkest sand needs more light to show against the water.
+    light = ordinary + (i & 15) + (if pouring.drops[i] == :deep { 8 } else { -5 })
+    plot(edit pixels, at, shades[color * light_steps + light])
   }
 }
 
@@ -71,7 +84,7 @@ fn ribbons_of(pouring: Pouring) -> List<Ribbon> {
 
 // Where a grain is after this long in the water, unless it has been carried out of sight.
 fn Ribbon.carried(self, seconds: F64, luck: Luck) -> Point? {
-  distance = seconds * stream.current * (0.8 + 0.45 * luck.fourth)
+  distance = seconds * stream.current * (slowest + 0.45 * luck.fourth)
   middle = try @ys.get(distance.to_int_clamped(0, width))
   Point {
     x: stream.splash.x + distance,

@@ -47,7 +47,8 @@ test "the water has the heap's colors in their proportions, and none of the stra
 }
 
 test "in the end, the stream runs clear" {
-  expect painted(pouring_after(23.0), each(Color.all)).is_empty()
+  expect not has_run_clear(pouring_after(21.0)) and has_run_clear(pouring_after(22.0))
+  expect painted(pouring_after(22.0), each(Color.all)).is_empty()
 }
 
 test "an empty heap pours nothing" {

@@ -3,6 +3,7 @@
 import browser
 import ./brush_art
 import ./holds
+import ./pens
 import ./sand_pixels
 import ./session
 
@@ -39,8 +40,7 @@ fn show_sand(canvas: HTMLCanvasElement) {
   loop {
     painted = session.game.changes
     sand_pixels.paint(edit pixels, session.game.sand, session.picture.palette)
-    bytes = Uint8ClampedArray(Uint32Array(pixels).buffer)
-    pen.put_image_data(ImageData(bytes, sand_pixels.width), 0, 0)
+    pens.put_pixels(pen, pixels, sand_pixels.width)
     while session.game.changes == painted { _ = await Window.next_frame() }
   }
 }

@@ -24,7 +24,7 @@ fn hear_key(event: KeyEvent) {
 
 view Sweeping() {
   <header>
-    <h1>"Sweeping the Sand Picture"</h1>
+    <h1 tabindex="-1" autofocus={session.layings > 0}>"Sweeping the Sand Picture"</h1>
     <p>
       "Gather it all inside the ring. Hold the brush down along the "
       <em>"gold arrows"</em>
@@ -32,7 +32,7 @@ view Sweeping() {
       "Take as long as you like."
     </p>
   </header>
-  <div class="stage"><Tray/></div>
+  <div class="stage"><Tray key={session.layings}/></div>
   <div class="panel">
     <readouts.Score/>
     <div class="controls">
@@ -47,7 +47,9 @@ view Sweeping() {
       <button class.primary={@strays == 0} on.click={session.offer_to_pour()}>
         "Pour into the stream"
       </button>
+      <button class="ghost" on.click={session.offer_new_picture()}>"New picture"</button>
     </div>
+    <readouts.Caption/>
   </div>
 }
 
@@ -64,6 +66,11 @@ view Poured() {
   <div class="panel">
     <readouts.Score/>
     <readouts.Heap title="Given to the stream"/>
+    <div class="choices">
+      <button class="primary" on.click={session.lay(session.picture.next())}>"Next picture"</button>
+      <button on.click={session.lay(session.picture)}>"Sweep it again"</button>
+    </div>
+    <readouts.Caption/>
   </div>
 }
 

@@ -13,11 +13,11 @@ const reach = 362.0
 
 // `stride` is how many nineteenths of a turn lie between one loop and the next, which also sets how
 // wide they are. `dip` dents the far end of each, to give it a second inward stroke.
-pub table Figure | label: Str | stride: Int | dip: F64 {
-  petals         | "Petals"   | 14          | 0.0
-  rings          | "Rings"    | 17          | 0.0
-  spirals        | "Spirals"  | 22          | 0.0
-  hearts         | "Hearts"   | 20          | 0.36
+pub table Figure | stride: Int | dip: F64 {
+  petals         | 14          | 0.0
+  rings          | 17          | 0.0
+  spirals        | 22          | 0.0
+  hearts         | 20          | 0.36
 }
 
 pub data Route { figure: Figure, is_clockwise: Bool }

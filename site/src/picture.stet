@@ -16,13 +16,17 @@ pub fn Picture.new(number: Number) -> Picture {
   Picture { number, palette: Palette.all[number % Palette.all.size], route }
 }
 
+pub fn Picture.next(self) -> Picture { Picture(Number.of(@number + 1) else 1) }
+
 pub fn Picture.grains(self) -> List<Grain> {
   var rng = random.new(@number)
   pattern.lay(edit rng)
 }
 
+expect Picture(99999).next().number == 1
+
 test "the next picture has another palette and another figure" {
   number = each(1..40)
-  expect Picture(number).palette != Picture(number + 1).palette
-  expect Picture(number).route.figure != Picture(number + 1).route.figure
+  expect Picture(number).palette != Picture(number).next().palette
+  expect Picture(number).route.figure != Picture(number).next().route.figure
 }

@@ -38,3 +38,5 @@ dt, h2 {
 .brush-state:is([data-advice="spilling"], [data-advice="scattering"]) { --tone: #f08d6e }
 .brush-state .bar span { background: var(--tone); transition: width 0.12s linear }
 .advice { margin: 0 0 0.45rem; color: var(--tone); font: italic 1.15rem/1.3 var(--font-heading) }
+
+.caption { margin: 0; color: var(--faint-ink); font-size: 0.82rem }

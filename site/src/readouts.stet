@@ -59,3 +59,13 @@ pub view BrushState() {
     </span>
   </div>
 }
+
+pub view Caption() {
+  <p class="caption">
+    "Picture {session.picture.number}, swept in {session.picture.route.figure.name}."
+    if session.best is some(best) {
+      " Your best is {best.strays.with_noun("stray", "strays")}"
+      " in {best.strokes.with_noun("stroke", "strokes")}."
+    }
+  </p>
+}

@@ -1,10 +1,12 @@
 // The picture that's on the tray, and the game that's being played with it.
 import router
+import storage
 import widgets/dialog
 import ./holds
 import ./picture { Number, Picture }
 import ./pouring { Pouring }
 import ./sand { Sand }
+import ./scores { Bests, Score }
 import ./sweep { Sweep }
 
 // A moment is a sixtieth of a second, however fast the screen is.
@@ -14,7 +16,10 @@ const moment_ms = 1000.0 / 60.0
 const most_moments_in_a_frame = 3.0
 
 pub var picture = Picture(asked_number() else random_number())
-pub var game = Sweep(Sand(@picture.grains()), @picture.route.path())
+pub var game = game_of(@picture)
+
+// How many times a picture has been laid afresh.
+pub var layings = 0
 
 // Once the heap is being poured, the sweeping is over.
 pub var pouring: Pouring? = none
@@ -22,10 +27,48 @@ pub var pouring: Pouring? = none
 // How much of the next moment has gone by, which lets the brush glide between its steps.
 pub var part_moment = 0.0
 
+live bests = storage.slot("bests", Bests {})
+pub live best = @bests.value.by_picture.get(@picture.number)
+
+fn game_of(laid: Picture) -> Sweep { Sweep(Sand(laid.grains()), laid.route.path()) }
+
 // An address such as ?picture=12 names a picture.
 fn asked_number() -> Number? { Number.of(try (try router.query("picture")).to_int()) }
 
 fn random_number() -> Number { 1 + Random.below(9999) }
+
+task name_picture_in_address {
+  restart on @picture.number
+
+  router.replace("?picture={@picture.number}")
+}
+
+pub fn lay(next: Picture) {
+  holds.release_all()
+  @game = game_of(next)
+  @picture = next
+  @pouring = none
+  @layings += 1
+}
+
+pub action offer_new_picture() {
+  skip if running
+
+  holds.release_all()
+  if @game.strokes > 0 {
+    detail = "The sand that you've gathered won't be poured."
+    if not await dialog.confirm(
+      "Leave this picture?",
+      detail: detail,
+      accept: "Leave it",
+      decline: "Keep sweeping",
+    ) {
+      return
+    }
+  }
+
+  lay(@picture.next())
+}
 
 pub action offer_to_pour() {
   skip if running
@@ -44,13 +87,19 @@ pub action offer_to_pour() {
     accept: "Pour",
     decline: "Keep sweeping",
   ) {
-    @pouring = Pouring(@game.sand.grains)
+    end_sweeping()
   }
+}
+
+fn end_sweeping() {
+  @pouring = Pouring(@game.sand.grains)
+  (number, score) = (@picture.number, Score { strays: @game.tally.strays, strokes: @game.strokes })
+  @bests.change(it => it.record(number, score))
 }
 
 // Everything waits while a question is open, so that the figures in it stay true.
 task pass_time {
-  run while not offer_to_pour.running
+  run while not offer_to_pour.running and not offer_new_picture.running
 
   var last_frame = await Window.next_frame()
   loop {

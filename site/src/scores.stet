@@ -1,0 +1,37 @@
+// The best sweep of each picture, which the browser keeps.
+import json { Json }
+
+pub data Score { strays: Size, strokes: Size }
+Score is Json
+
+// Fewer strays is better, and strokes only break a tie.
+pub fn Score.beats(self, other: Score) -> Bool {
+  @strays < other.strays or (@strays == other.strays and @strokes < other.strokes)
+}
+
+pub data Bests { by_picture: Map<Int, Score> = Map() }
+Bests is Json
+
+pub fn Bests.record(edit self, picture: Int, score: Score) {
+  // The picture's best is this score or the one before, and neither had fewer strays.
+  claim @by_picture.get(picture) is some(best)
+    and best.strays <= score.strays
+    and (best == score or (old @by_picture).get(picture) == best)
+  claim every number, before in old @by_picture {
+    @by_picture.get(number) is some(best)
+      and best.strays <= before.strays
+      and (number == picture or best == before)
+  }
+
+  if @by_picture.get(picture) is some(best) and not score.beats(best) { return }
+  @by_picture[picture] = score
+}
+
+test "fewer strays wins, and then fewer strokes" {
+  var bests = Bests {}
+  for (strays, strokes) in [(9, 2), (3, 40), (3, 30), (3, 35), (4, 1)] {
+    bests.record(7, Score { strays, strokes })
+  }
+
+  expect bests.by_picture.get(7) == Score { strays: 3, strokes: 30 }
+}

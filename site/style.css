@@ -18,6 +18,7 @@ main {
   display: grid;
   grid-template: "stage header" auto "stage panel" auto / minmax(0, 1fr) 24rem;
   min-height: 100dvh;
+  overflow: clip;
   color: var(--ink);
   background: radial-gradient(circle at 38% 42%, #2b2322, var(--night) 70%);
 }
@@ -34,7 +35,6 @@ h1 { font-size: 1.9rem; font-weight: 400; line-height: 1.1; letter-spacing: -0.0
   display: grid;
   place-items: center;
   height: 100dvh;
-  overflow: hidden;
   container-type: size;
 }
 

@@ -116,3 +116,13 @@ expect [0, 1, 99, 100, 4999, 5000].map(left => Text(verdict(left))) == [
   "A little dust remains",
   "Some of the picture stays",
 ]
+
+test "on a phone, the tray and the brush's button fit on the screen together" {
+  tab = open_picture(1)
+  (width, height) = each((360, 700), (800, 380))
+  tab.resize(width, height)
+  expect not tab.overflows_horizontally(css("html"))
+  (tray, button) = (tab.bounding_box(css(".tray")), tab.bounding_box("Hold to sweep"))
+  expect tray.width > 320.0 and not tray.overlaps(button)
+  expect button.y + button.height <= F64(height)
+}

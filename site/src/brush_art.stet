@@ -6,7 +6,7 @@ import ./brush { Pose, half_width }
 import ./luck { Luck }
 import ./pens { outline }
 import ./sweep { Sweep }
-import ./tray
+import ./tray { Spot }
 
 const gold = "255 214 120"
 const shadow = "14 12 16"
@@ -18,12 +18,23 @@ const steps_between_marks = 7
 pub fn draw_ring(pen: CanvasRenderingContext2D) {
   pen.begin_path()
   pen.arc(0, 0, tray.ring_radius + 1, 0, tau)
-  outline(pen, "rgb({shadow} / 0.55)", 5.0)
-  outline(pen, "rgb({gold} / 0.9)", 1.6)
+  outline(pen, "rgb({shadow} / 0.75)", 7.0)
+  outline(pen, "rgb({gold})", 2.0)
+}
+
+pub fn circle_strays(pen: CanvasRenderingContext2D, strays: [Spot]) {
+  pen.begin_path()
+  for stray in strays {
+    pen.move_to(stray.x + 8, F64(stray.y) + 0.5)
+    pen.arc(F64(stray.x) + 0.5, F64(stray.y) + 0.5, 7.5, 0, tau)
+  }
+
+  outline(pen, "rgb(240 232 215 / 0.45)", 1.0)
 }
 
 // Gold arrows mark the inward strokes, and small gray dots the outward ones.
 pub fn draw_path(pen: CanvasRenderingContext2D, game: Sweep) {
+  shade_path(pen, game)
   first = steps_between_marks - game.step % steps_between_marks
   for after in first..steps_shown by steps_between_marks {
     pose = game.pose(after: after)
@@ -35,13 +46,26 @@ pub fn draw_path(pen: CanvasRenderingContext2D, game: Sweep) {
   }
 }
 
+// A shade along the path, deepest near the brush, lets the marks show against a bright picture.
+fn shade_path(pen: CanvasRenderingContext2D, game: Sweep) {
+  for coat in 1..=6 {
+    pen.begin_path()
+    for after in 0..steps_shown * (coat + 4) / 10 by 2 {
+      at = game.pose(after: after).at
+      pen.line_to(at.x, at.y)
+    }
+
+    outline(pen, "rgb({shadow} / 0.14)", 30.0 - 2.0 * F64(coat))
+  }
+}
+
 fn draw_arrow(pen: CanvasRenderingContext2D) {
   pen.begin_path()
   pen.move_to(-3, -6)
   pen.line_to(3, 0)
   pen.line_to(-3, 6)
-  outline(pen, "rgb({shadow} / 0.85)", 8.0)
-  outline(pen, "rgb({gold})", 2.8)
+  outline(pen, "rgb({shadow} / 0.6)", 7.0)
+  outline(pen, "rgb({gold})", 3.4)
 }
 
 fn draw_dot(pen: CanvasRenderingContext2D) {

@@ -6,6 +6,7 @@ pub type Ink = ground | line | body | heart | behind
 
 // `aspect` is how wide one repeat likes to be, against the height of its band.
 pub table Motif | aspect: F64 {
+  rosette       | 1.0
   petals        | 0.85
   fans          | 1.1
   diamonds      | 0.8
@@ -33,6 +34,7 @@ const line_width = 2.8
 
 pub fn ink_at(motif: Motif, place: Place) -> Ink {
   match motif {
+    :rosette => rosette(place)
     :petals => petals(place)
     :fans => fans(place)
     :diamonds => diamonds(place)
@@ -61,6 +63,23 @@ fn layered(depth: F64, body_width: F64) -> Ink {
   if depth < line_width { return :line }
   if depth < line_width + body_width { return :body }
   if depth < 2.0 * line_width + body_width { :line } else { :heart }
+}
+
+// The flower at the very center, whose petals are rounded and grow from a disc.
+fn rosette(place: Place) -> Ink {
+  disc = place.height * 0.3
+  if place.up < disc {
+    return if place.up < disc * 0.3 { :line } else { layered(disc - place.up, disc * 0.3) }
+  }
+
+  front = place.height * (0.96 - 0.4 * (place.off() / place.half_width).powi(2)) - place.up
+  if front < 0.0 { return :ground }
+  if front < line_width * 1.4 or place.to_edge() < line_width / 2.0 { return :line }
+  if front > place.height * 0.2 and place.to_edge() > place.half_width * 0.6 {
+    :heart
+  } else {
+    :behind
+  }
 }
 
 // A row of pointed petals, with a second row that shows between them.

@@ -41,12 +41,12 @@ fn scattered_spots(edit rng: Rng) -> List<Spot> {
 // A flower in the middle and petals round the edge, with three wide bands between, and a narrow
 // trim after each.
 fn invent_bands(edit rng: Rng) -> List<Band> {
-  symmetry = rng.choice([6, 8, 8, 10]) else panic("there are symmetries to choose from")
+  symmetry = rng.choice([8, 8, 10, 12]) else panic("there are symmetries to choose from")
   wide: List<Motif> = rng.sample([:petals, :fans, :diamonds, :blossoms, :scrolls, :lace], 3)
   trims: List<Motif> = rng.sample([:beads, :teeth, :rope, :rays], 4)
 
   var bands: List<Band> = []
-  add_band(edit bands, :petals, F64(rng.between(52, 64)), symmetry, edit rng)
+  add_band(edit bands, :rosette, F64(rng.between(52, 64)), symmetry, edit rng)
   for i, motif in wide {
     add_band(edit bands, trims[i], trim_height, symmetry, edit rng)
     add_band(edit bands, motif, F64(rng.between(56, 66)), symmetry, edit rng)

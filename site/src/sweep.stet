@@ -3,6 +3,7 @@ import ./brush { Pose }
 import ./path { Path }
 import ./sand { Sand, is_brushed, is_crowded_off }
 import ./tally { Tally }
+import ./tray { Spot }
 
 // What the player is doing with the brush. It can be hurried only while it's lifted.
 pub type Hand = lifting | lowering | hurrying
@@ -36,6 +37,14 @@ pub fn Sweep.new(take sand: Sand, take path: Path) -> Sweep {
 
 // Where the brush will be after this many more steps.
 pub fn Sweep.pose(self, after: Size = 0) -> Pose { @path.poses[(@step + after) % @path.poses.size] }
+
+// A lone grain is easy to miss, so the page points out the strays once there are this few.
+const most_pointed_out = 150
+
+pub fn Sweep.last_strays(self) -> List<Spot> {
+  if @tally.strays > most_pointed_out { return [] }
+  @sand.grains.filter_map(grain => if grain.at().is_in_ring() { none } else { grain.at() })
+}
 
 // Where the brush is on the sand, unless it's lifted.
 fn Sweep.lowered(self) -> Pose? {

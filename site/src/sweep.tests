@@ -1,6 +1,5 @@
 import ./figures { Figure, Route }
 import ./grain { Color, Grain }
-import ./tray { Spot }
 
 fn sweep_of(grains: List<Grain>, figure: Figure = :rings) -> Sweep {
   Sweep(Sand(grains), Route { figure, is_clockwise: true }.path())
@@ -63,4 +62,11 @@ test "the tally counts each color in the ring, and the rest as strays" {
     Grain(:deep, Spot { x: -5, y: 5 }),
   ])
   expect sweep.tally == Tally { heaped: [0, 1, 0, 0, 2, 0], strays: 1 }
+}
+
+test "strays are pointed out once there are no more than 150" {
+  (heaped, astray) = (Grain(:pale, Spot { x: 0, y: 0 }), Grain(:pale, Spot { x: 200, y: -7 }))
+  expect sweep_of([heaped, astray]).last_strays() == [Spot { x: 200, y: -7 }]
+  expect sweep_of(List.filled(150, astray) + [heaped]).last_strays().size == 150
+  expect sweep_of(List.filled(151, astray)).last_strays().is_empty()
 }

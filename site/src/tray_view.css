@@ -15,6 +15,9 @@
   user-select: none;
 }
 
+/* Only the round tray takes a press, so a finger in a corner can still scroll the page. */
+canvas { pointer-events: none }
+
 .sand {
   position: absolute;
   inset: 2%;

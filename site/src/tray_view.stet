@@ -51,6 +51,7 @@ fn show_brush(canvas: HTMLCanvasElement) {
   loop {
     clear_to_fit(canvas, pen)
     brush_art.draw_ring(pen)
+    brush_art.circle_strays(pen, session.game.last_strays())
     brush_art.draw_path(pen, session.game)
     brush_art.draw_brush(pen, session.game, session.part_moment, lift)
 

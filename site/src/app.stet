@@ -3,13 +3,20 @@ import widgets/dialog
 import ./holds { HoldButton }
 import ./readouts
 import ./session
+import ./sound
 import ./stream_view { Stream }
 import ./tray_view { Tray }
 
 live strays = session.game.tally.strays
 
 view Page() {
-  <main class="dark" on.keydown={hear_key(event)} on.keyup={holds.release_key(event)}>
+  <main
+    class="dark"
+    on.keydown={hear_key(event)}
+    on.keyup={holds.release_key(event)}
+    on.pointerdown={if not event.touch { sound.wake() }}
+    on.pointerup={sound.wake()}
+  >
     if session.pouring is none { <Sweeping/> } else { <Poured/> }
     <dialog.ConfirmDialog/>
   </main>
@@ -17,6 +24,7 @@ view Page() {
 
 // While there's a brush, Space lowers it wherever the focus is. Enter still presses a button.
 fn hear_key(event: KeyEvent) {
+  sound.wake()
   if session.pouring is not none { return }
   if event.key == " " { holds.press_key(event, :lowering) }
   if event.key == "ArrowRight" { holds.press_key(event, :hurrying) }
@@ -49,7 +57,7 @@ view Sweeping() {
       </button>
       <button class="ghost" on.click={session.offer_new_picture()}>"New picture"</button>
     </div>
-    <readouts.Caption/>
+    <footer><readouts.Caption/><sound.Switch/></footer>
   </div>
 }
 
@@ -70,7 +78,7 @@ view Poured() {
       <button class="primary" on.click={session.lay(session.picture.next())}>"Next picture"</button>
       <button on.click={session.lay(session.picture)}>"Sweep it again"</button>
     </div>
-    <readouts.Caption/>
+    <footer><readouts.Caption/><sound.Switch/></footer>
   </div>
 }
 

@@ -126,3 +126,22 @@ test "on a phone, the tray and the brush's button fit on the screen together" {
   expect tray.width > 320.0 and not tray.overlaps(button)
   expect button.y + button.height <= F64(height)
 }
+
+test "the sound stays off after a reload, and Space still sweeps while its button has the focus" {
+  tab = open_picture(1)
+  expect tab.attribute("Sound", "aria-pressed") == "true"
+  tab.click("Sound")
+  tab.key_down("space")
+  wait(100ms)
+  tab.key_up("space")
+  expect numbers(tab, ".strokes") == [1] and tab.attribute("Sound", "aria-pressed") == "false"
+  tab.reload()
+  expect tab.attribute("Sound", "aria-pressed") == "false"
+}
+
+test "random steps don't break the page" {
+  set_time_limit(240s)
+  tab = open_picture(3)
+  tab.run_random_steps(25)
+  expect tab.count(css("h1")) == 1
+}

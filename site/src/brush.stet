@@ -14,6 +14,7 @@ pub type Component = Int where -unit <= it <= unit
 
 // The middle of the brush's front edge, and the way that it's heading.
 pub data Pose { at: Spot, dx: Component, dy: Component }
+  where (unit - 2) * (unit - 2) <= dx * dx + dy * dy <= (unit + 2) * (unit + 2)
 
 // How far a spot is in front of the brush, times `unit`.
 pub fn Pose.ahead(self, spot: Spot) -> Int { (spot.x - @at.x) * @dx + (spot.y - @at.y) * @dy }
@@ -27,7 +28,25 @@ pub fn Pose.spans(self, spot: Spot) -> Bool {
 }
 
 pub fn Pose.touches(self, spot: Spot) -> Bool {
+  // The brush never acts at a distance.
+  claim if result {
+    (spot.x - @at.x).abs() <= half_width + 2 and (spot.y - @at.y).abs() <= half_width + 2
+  }
+
+  proof is_near_if_under(spot.x - @at.x, spot.y - @at.y, @dx, @dy, @ahead(spot), @aside(spot))
   -bristle_depth * unit <= @ahead(spot) <= 0 and @spans(spot)
+}
+
+// Measuring ahead and aside only turns and scales a spot, so Pythagoras bounds how far away it is.
+proof fn is_near_if_under(x: Int, y: Int, dx: Int, dy: Int, ahead: Int, aside: Int) {
+  require ahead == x * dx + y * dy, aside == y * dx - x * dy
+  require dx * dx + dy * dy >= (unit - 2) * (unit - 2)
+  claim if ahead.abs() <= bristle_depth * unit and aside.abs() <= half_width * unit {
+    x.abs() <= half_width + 2 and y.abs() <= half_width + 2
+  }
+
+  prove (x * x + y * y) * (dx * dx + dy * dy) == ahead * ahead + aside * aside
+  prove (x * x + y * y) * (unit - 2) * (unit - 2) <= ahead * ahead + aside * aside
 }
 
 pub fn Pose.is_inward(self) -> Bool { @at.x * @dx + @at.y * @dy < 0 }

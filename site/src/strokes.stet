@@ -48,6 +48,14 @@ fn is_in_ridge(pose: Pose, spot: Spot) -> Bool {
 pub fn push(pose: Pose, load: Int, from: Spot, depth: u32, luck: Luck) -> Spot? {
   claim if result is some(to) { is_fair(pose, load, from, to) }
 
+  // An inward stroke that isn't full loses no ground, and pushes nothing past the brush's edges.
+  claim if result is some(to) and pose.is_inward() and load <= capacity {
+    to.remoteness() <= from.remoteness() and pose.spans(to)
+  }
+
+  // An outward stroke never brings a grain nearer the center.
+  claim if result is some(to) and not pose.is_inward() { to.remoteness() >= from.remoteness() }
+
   if luck.third >= grip(pose, from, depth) { return none }
   aside = F64(pose.aside(from)) / F64(unit)
   to = match stroke_of(pose, load) {

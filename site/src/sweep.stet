@@ -1,6 +1,7 @@
 // A game: the sand, and the brush on its way round. It has no clock, and never ends by itself.
 import ./brush { Pose }
 import ./path { Path }
+import ./piles { cell_of, depth_at }
 import ./sand { Sand, is_brushed, is_crowded_off }
 import ./tally { Tally }
 import ./tray { Spot }
@@ -59,6 +60,13 @@ pub fn Sweep.advance(edit self, hand: Hand) {
   claim @hand == hand and identical(@path, old @path)
   claim if hand != :hurrying { @step == (old @step + 1) % @path.poses.size }
   claim @sand.laid == old @sand.laid and @sand.grains.size == before.size
+
+  // Waiting costs nothing: under a lifted brush, sand that isn't piled up stays where it is.
+  claim every i in 0..before.size {
+    if hand != :lowering and depth_at(before, cell_of(before[i].at())) <= piles.steepest_slope {
+      @sand.grains[i].at() == before[i].at()
+    }
+  }
 
   // A grain moves only when the lowered brush or other grains push it.
   claim every i in 0..before.size {

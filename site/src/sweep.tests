@@ -1,5 +1,6 @@
 import ./figures { Figure, Route }
 import ./grain { Color, Grain }
+import ./picture { Picture }
 
 fn sweep_of(grains: List<Grain>, figure: Figure = :rings) -> Sweep {
   Sweep(Sand(grains), Route { figure, is_clockwise: true }.path())
@@ -69,4 +70,22 @@ test "strays are pointed out once there are no more than 150" {
   expect sweep_of([heaped, astray]).last_strays() == [Spot { x: 200, y: -7 }]
   expect sweep_of(List.filled(150, astray) + [heaped]).last_strays().size == 150
   expect sweep_of(List.filled(151, astray)).last_strays().is_empty()
+}
+
+test "a whole picture can be gathered into one heap, which is highest in the middle" {
+  set_time_limit(10m)
+  picture = Picture(7)
+  var sweep = Sweep(Sand(picture.grains()), picture.route.path())
+  play_round(edit sweep, pose => pose.is_inward() and pose.at.distance() > 20.0)
+
+  // A full brush spills, so once round isn't enough.
+  expect 1000 < sweep.tally.strays < 20000
+  for _ in 0..2 {
+    play_round(edit sweep, pose => pose.is_inward() and pose.at.distance() > 20.0)
+  }
+
+  expect sweep.tally.strays == 0 and sweep.tally.heaped == sweep.sand.laid
+
+  depths = [0, 40, 80].map(y => sweep.sand.depths[cell_of(Spot { x: 0, y })])
+  expect depths[0] > depths[1] > depths[2]
 }

@@ -55,10 +55,11 @@ It's written in Stet, whose pages are experimental. It has been tried only in Ch
   both edges, and piles slump and come to rest. One whole picture is swept to no strays, and so is a
   thin layer of sand under each of the four figures.
 - That there's no time limit. The rules have no clock, and a test lets the brush idle for three rounds.
-- The patterns, the painting of the sand and the stream, the figures on the page, and the controls.
+- The patterns, the figures on the page, the controls, and where the sand, the brush and its path are
+  drawn.
 
-The drawing of the brush, its path, the circles round strays and the stream's banks was only checked
-by eye. The sound's switch is tested, but nobody has listened to the sound.
+The circles round strays, and the stream's banks and water, were only checked by eye. The sound's
+switch is tested, but nobody has listened to the sound.
 
 ## The code
 

@@ -22,14 +22,16 @@ pub fn draw_ring(pen: CanvasRenderingContext2D) {
   outline(pen, "rgb({gold})", 2.0)
 }
 
+// Strays that lie close together share a circle.
 pub fn circle_strays(pen: CanvasRenderingContext2D, strays: [Spot]) {
-  pen.begin_path()
+  var circled = List<Spot>()
   for stray in strays {
-    pen.move_to(stray.x + 8, F64(stray.y) + 0.5)
-    pen.arc(F64(stray.x) + 0.5, F64(stray.y) + 0.5, 7.5, 0, tau)
+    if circled.any(other => F64(other.x - stray.x).hypot(F64(other.y - stray.y)) < 14.0) { continue }
+    circled.push(stray)
+    pen.begin_path()
+    pen.arc(stray.x, stray.y, 14, 0, tau)
+    outline(pen, "rgb(240 232 215 / 0.4)", 1.2)
   }
-
-  outline(pen, "rgb(240 232 215 / 0.45)", 1.0)
 }
 
 // Gold arrows mark the inward strokes, and small gray dots the outward ones.
@@ -47,7 +49,9 @@ pub fn draw_path(pen: CanvasRenderingContext2D, game: Sweep) {
 }
 
 // A shade along the path, deepest near the brush, lets the marks show against a bright picture.
+// It fades as the picture goes.
 fn shade_path(pen: CanvasRenderingContext2D, game: Sweep) {
+  share_astray = F64(game.tally.strays) / F64(game.sand.grains.size)
   for coat in 1..=6 {
     pen.begin_path()
     for after in 0..steps_shown * (coat + 4) / 10 by 2 {
@@ -55,7 +59,7 @@ fn shade_path(pen: CanvasRenderingContext2D, game: Sweep) {
       pen.line_to(at.x, at.y)
     }
 
-    outline(pen, "rgb({shadow} / 0.14)", 30.0 - 2.0 * F64(coat))
+    outline(pen, "rgb({shadow} / {0.17 * share_astray * share_astray})", 30.0 - 2.0 * F64(coat))
   }
 }
 

@@ -1,0 +1,57 @@
+import test_tabs { BrowserTab, TestColor, css, wait }
+import ./picture { Picture }
+import ./player { gather, open_picture }
+
+with test_tabs
+
+// The color of a canvas that's this many spots across, at a spot of the tray.
+fn color_of(tab: BrowserTab, canvas: Str, spots: F64, x: Int, y: Int) -> TestColor {
+  scale = tab.bounding_box(css(canvas)).width / spots
+  tab.color_at(css(canvas), (F64(x) + spots / 2.0) * scale, (F64(y) + spots / 2.0) * scale)
+}
+
+// The color over the sand, this many spots ahead of where the brush is at a step of its path.
+fn overlay_at(tab: BrowserTab, step: Int, ahead: Int) -> TestColor {
+  pose = Picture(1).route.path().poses[step]
+  (x, y) = (pose.at.x + ahead * pose.dx / 1024, pose.at.y + ahead * pose.dy / 1024)
+  color_of(tab, ".overlay", 920.0, x, y)
+}
+
+fn is_gold(color: TestColor) -> Bool { color.r > 180 and color.r > color.b + 80 and color.g > 140 }
+fn is_gray(color: TestColor) -> Bool { color.r > 130 and (color.r - color.b).abs() < 20 }
+fn is_wood(color: TestColor) -> Bool { color.a == 255 and color.r > 2 * color.b and color.g < 100 }
+
+// Picture 1's first loop heads out for about 115 steps, and is back at the center by step 265.
+test "the path has gray dots on the way out and gold arrows on the way in, and the ring is gold" {
+  tab = open_picture(1)
+  wait(200ms)
+  expect is_gray(overlay_at(tab, 70, 0))
+  expect is_gold(overlay_at(tab, 154, 2))
+  expect any y in -110..=-108 { is_gold(color_of(tab, ".overlay", 920.0, 0, y)) }
+}
+
+test "the brush is drawn where it is, at sixty steps a second, or four times that in a hurry" {
+  tab = open_picture(1)
+  wait(1s)
+  expect is_wood(overlay_at(tab, 60, -70)) and not is_wood(overlay_at(tab, 180, -70))
+  tab.key_down("right")
+  wait(500ms)
+  expect is_wood(overlay_at(tab, 180, -70)) and not is_wood(overlay_at(tab, 60, -70))
+}
+
+test "a stroke leaves the tray bare behind it" {
+  set_time_limit(120s)
+  behind = Picture(1).route.path().poses[180].at
+  tab = open_picture(1)
+  expect count_sand(tab, behind.x, behind.y) >= 8
+  gather(tab)
+  expect count_sand(tab, behind.x, behind.y) <= 1
+  expect count_sand(tab, -behind.x, -behind.y) >= 8
+}
+
+// How many of ten spots in a row have sand on them.
+fn count_sand(tab: BrowserTab, x: Int, y: Int) -> Int {
+  List
+    .filled_by(10, i => color_of(tab, ".sand", 768.0, x + 3 * i - 15, y))
+    .count(color => color.a > 0)
+}

@@ -26,7 +26,10 @@ pub fn draw_ring(pen: CanvasRenderingContext2D) {
 pub fn circle_strays(pen: CanvasRenderingContext2D, strays: [Spot]) {
   var circled = List<Spot>()
   for stray in strays {
-    if circled.any(other => F64(other.x - stray.x).hypot(F64(other.y - stray.y)) < 14.0) { continue }
+    if circled.any(other => F64(other.x - stray.x).hypot(F64(other.y - stray.y)) < 14.0) {
+      continue
+    }
+
     circled.push(stray)
     pen.begin_path()
     pen.arc(stray.x, stray.y, 14, 0, tau)

@@ -22,6 +22,9 @@ pub fn cell_of(spot: Spot) -> Int {
   proved require spot.is_on_tray()
   claim 0 <= result < cell_count
 
+  // Only grains that lie together count as one pile.
+  claim (middle_of(result).x - spot.x).abs() <= 2 and (middle_of(result).y - spot.y).abs() <= 2
+
   line_of(spot.y) * cells_across + line_of(spot.x)
 }
 

@@ -46,7 +46,6 @@ proof fn is_near_if_under(x: Int, y: Int, dx: Int, dy: Int, ahead: Int, aside: I
   }
 
   prove (x * x + y * y) * (dx * dx + dy * dy) == ahead * ahead + aside * aside
-  prove (x * x + y * y) * (unit - 2) * (unit - 2) <= ahead * ahead + aside * aside
 }
 
 pub fn Pose.is_inward(self) -> Bool { @at.x * @dx + @at.y * @dy < 0 }

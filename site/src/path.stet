@@ -52,10 +52,6 @@ fn covers_tray(poses: [Pose]) -> Bool {
 
   var latest = 0
   for y in -tray_radius..tray_radius + 1 {
-    invariant every done: Spot {
-      if done.is_on_tray() and done.y < y { is_swept(poses, done) }
-    }
-
     for x in -tray_radius..tray_radius + 1 {
       invariant every done: Spot {
         if done.is_on_tray() and (done.y < y or (done.y == y and done.x < x)) {

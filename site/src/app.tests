@@ -1,5 +1,5 @@
 import test_tabs { css, open_tab, wait }
-import ./player { advice, is_lowered, numbers, open_picture, pour, strays }
+import ./player { advice, is_coral, is_lowered, numbers, open_picture, pour, strays }
 
 with test_tabs
 
@@ -106,6 +106,9 @@ test "the stream shows sand in the bowl, and later shows it gone" {
   wait(4s)
   expect every x in 220..230 { tab.color_at(css(".drops"), F64(x), 175.0).a == 0 }
   expect any x in 245..260 { tab.color_at(css(".drops"), F64(x), 320.0).a == 255 }
+  expect any y in 265..385 {
+    is_coral(tab.color_at(css(".drops"), 243.0 + F64(y - 262) * 0.17, F64(y)))
+  }
 }
 
 expect [0, 1, 99, 100, 4999, 5000].map(left => Text(verdict(left))) == [

@@ -1,5 +1,5 @@
 // Steps that the page tests share.
-import test_tabs { BrowserTab, becomes_true, css, open_blank_tab, wait }
+import test_tabs { BrowserTab, TestColor, becomes_true, css, open_blank_tab, wait }
 
 // Twenty frames a second keeps the game at its full speed, and makes a test cheaper.
 pub fn open_picture(number: Int) -> BrowserTab {
@@ -41,3 +41,6 @@ pub fn pour(tab: BrowserTab) {
 }
 
 pub fn strays(tab: BrowserTab) -> Int { numbers(tab, ".strays")[0] }
+
+// Whether a pixel has Coral, a pigment of picture 1 that's unlike any in the other palettes.
+pub fn is_coral(color: TestColor) -> Bool { color.r > 220 and 98 < color.g < 125 and 78 < color.b < 100 }

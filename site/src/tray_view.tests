@@ -1,6 +1,6 @@
 import test_tabs { BrowserTab, TestColor, css, wait }
 import ./picture { Picture }
-import ./player { gather, open_picture }
+import ./player { gather, is_coral, open_picture }
 
 with test_tabs
 
@@ -37,6 +37,12 @@ test "the brush is drawn where it is, at sixty steps a second, or four times tha
   tab.key_down("right")
   wait(500ms)
   expect is_wood(overlay_at(tab, 180, -70)) and not is_wood(overlay_at(tab, 60, -70))
+}
+
+test "the sand is painted in the picture's own palette" {
+  corals = Picture(1).grains().filter(grain => grain.color == :bold)[..20].map(grain => grain.at())
+  tab = open_picture(1)
+  expect corals.count(at => is_coral(color_of(tab, ".sand", 768.0, at.x, at.y))) >= 10
 }
 
 test "a stroke leaves the tray bare behind it" {

@@ -52,6 +52,7 @@ pub fn Sand.advance(edit self, lowered: Pose?) -> Int {
   claim @laid == old @laid and @grains.size == before.size
   claim every i in 0..before.size { @grains[i].color == before[i].color }
 
+  // The count is 0 only if nothing has moved.
   claim if result == 0 { @grains == before }
 
   // A grain moves only when the brush or other grains push it.
@@ -64,6 +65,14 @@ pub fn Sand.advance(edit self, lowered: Pose?) -> Int {
   @load = if lowered is some(pose) { strokes.load_of(pose, @depths) } else { 0 }
   var pushed = 0
   for i, edit grain in @grains {
+    // The grains before this one have had their turn, and the rest are as they were.
+    invariant every later in i..before.size { @grains[later] == before[later] }
+    invariant every done in 0..i {
+      @grains[done].at() == before[done].at()
+        or is_brushed(lowered, @load, before[done].at(), @grains[done].at())
+        or is_crowded_off(before, before[done].at(), @grains[done].at())
+    }
+
     from = grain.at()
     depth = @depths[cell_of(from)]
     if lowered is some(pose) and pose.touches(from) {

@@ -41,20 +41,28 @@ pub fn ink_at(motif: Motif, place: Place) -> Ink {
     :blossoms => blossoms(place)
     :scrolls => scrolls(place)
     :lace => lace(place)
-    :beads => if place.off().hypot(place.rise()) < place.height * 0.29 { :line } else { :ground }
-    :teeth => if place.up / place.height < place.to_edge() / place.half_width {
-      :body
-    } else {
-      :ground
-    }
-    :rope => if (place.side / place.half_width + place.up / place.height * 2.0).floor_mod(2.0)
-        < 1.0 {
-      :heart
-    } else {
-      :ground
-    }
-    :rays => if place.off() < place.half_width * 0.45 { :body } else { :ground }
+    :beads => beads(place)
+    :teeth => teeth(place)
+    :rope => rope(place)
+    :rays => rays(place)
   }
+}
+
+fn beads(place: Place) -> Ink {
+  if place.off().hypot(place.rise()) < place.height * 0.29 { :line } else { :ground }
+}
+
+fn teeth(place: Place) -> Ink {
+  if place.up / place.height < place.to_edge() / place.half_width { :body } else { :ground }
+}
+
+fn rope(place: Place) -> Ink {
+  twist = place.side / place.half_width + place.up / place.height * 2.0
+  if twist.floor_mod(2.0) < 1.0 { :heart } else { :ground }
+}
+
+fn rays(place: Place) -> Ink {
+  if place.off() < place.half_width * 0.45 { :body } else { :ground }
 }
 
 // Fills a shape with an outline, a body, a second line and a heart, by how deep inside it a point

@@ -43,4 +43,6 @@ pub fn pour(tab: BrowserTab) {
 pub fn strays(tab: BrowserTab) -> Int { numbers(tab, ".strays")[0] }
 
 // Whether a pixel has Coral, a pigment of picture 1 that's unlike any in the other palettes.
-pub fn is_coral(color: TestColor) -> Bool { color.r > 220 and 98 < color.g < 125 and 78 < color.b < 100 }
+pub fn is_coral(color: TestColor) -> Bool {
+  color.r > 220 and 98 < color.g < 125 and 78 < color.b < 100
+}

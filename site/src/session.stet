@@ -54,26 +54,15 @@ pub fn lay(next: Picture) {
 pub action offer_new_picture() {
   skip if running
 
-  holds.release_all()
-  if @game.strokes > 0 {
-    detail = "The sand that you've gathered won't be poured."
-    if not await dialog.confirm(
-      "Leave this picture?",
-      detail: detail,
-      accept: "Leave it",
-      decline: "Keep sweeping",
-    ) {
-      return
-    }
+  detail = "The sand that you've gathered won't be poured."
+  if @game.strokes == 0 or await ask("Leave this picture?", detail, "Leave it") {
+    lay(@picture.next())
   }
-
-  lay(@picture.next())
 }
 
 pub action offer_to_pour() {
   skip if running
 
-  holds.release_all()
   strays = @game.tally.strays
   detail = if strays == 0 {
     "Every grain will go with it."
@@ -81,14 +70,13 @@ pub action offer_to_pour() {
     "This ends the sweeping, with {strays.with_noun("grain", "grains")} still astray."
   }
 
-  if await dialog.confirm(
-    "Pour the heap?",
-    detail: detail,
-    accept: "Pour",
-    decline: "Keep sweeping",
-  ) {
-    end_sweeping()
-  }
+  if await ask("Pour the heap?", detail, "Pour") { end_sweeping() }
+}
+
+// The brush is lifted first, since the dialog would keep the page from hearing a key come up.
+fn ask(question: Str, detail: Str, accept: Str) -> Bool {
+  holds.release_all()
+  await dialog.confirm(question, detail: detail, accept: accept, decline: "Keep sweeping")
 }
 
 fn end_sweeping() {

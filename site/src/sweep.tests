@@ -2,8 +2,8 @@ import ./figures { Figure, Route }
 import ./grain { Color, Grain }
 import ./picture { Picture }
 
-fn sweep_of(grains: List<Grain>, figure: Figure = :rings) -> Sweep {
-  Sweep(Sand(grains), Route { figure, is_clockwise: true }.path())
+fn sweep_of(grains: List<Grain>, figure: Figure = :rings, is_clockwise: Bool = true) -> Sweep {
+  Sweep(Sand(grains), Route { figure, is_clockwise }.path())
 }
 
 // Plays once round the whole path, lowering the brush wherever `lowers` says.
@@ -28,9 +28,22 @@ fn dusting() -> List<Grain> {
   grains
 }
 
-test "a careful player can gather every grain, whatever the figure" {
+// A grain on every spot against the rim, where a push is likeliest to be dropped.
+fn rim() -> List<Grain> {
+  var grains = List<Grain>()
+  for y in -372..=372 {
+    for x in -372..=372 {
+      if 371 * 371 < x * x + y * y <= 372 * 372 { grains.push(Grain(:deep, Spot { x, y })) }
+    }
+  }
+
+  grains
+}
+
+test "a careful player can gather every grain, whatever the route" {
   set_time_limit(120s)
-  var sweep = sweep_of(dusting(), each(Figure.all))
+  grains = if each(true, false) { dusting() } else { rim() }
+  var sweep = sweep_of(grains, figure: each(Figure.all), is_clockwise: each(true, false))
   for _ in 0..2 { play_round(edit sweep, is_careful) }
   expect sweep.tally.strays == 0 and sweep.tally.heaped == sweep.sand.laid
 }

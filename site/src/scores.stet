@@ -23,6 +23,15 @@ pub fn Bests.record(edit self, picture: Int, score: Score) {
       and (number == picture or best == before)
   }
 
+  // Of the two, it's the one with fewer strays, and on a tie the one with fewer strokes.
+  claim every rival in [score, (old @by_picture).get(picture) else score] {
+    @by_picture.get(picture) is some(best)
+      and (best.strays, best.strokes) <= (rival.strays, rival.strokes)
+  }
+
+  // No other picture gains a best.
+  claim every number, _ in @by_picture { number == picture or (old @by_picture).has(number) }
+
   if @by_picture.get(picture) is some(best) and not score.beats(best) { return }
   @by_picture[picture] = score
 }

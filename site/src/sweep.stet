@@ -31,8 +31,29 @@ pub type Sweep {
 }
   claim 0 <= @step < @path.poses.size
   claim @tally.is_of(@sand.grains)
+  // These hold of every way to change a sweep, including any that's added later. The path stays,
+  // and so do the grains, each in its own color.
+  claim every method {
+    identical(@path, old @path)
+      and @sand.laid == old @sand.laid
+      and @sand.grains.size == old @sand.grains.size
+      and every i, grain in old @sand.grains { @sand.grains[i].color == grain.color }
+  }
+  // A grain moves only when the lowered brush or other grains push it.
+  claim every method {
+    every i, grain in old @sand.grains {
+      @sand.grains[i].at() == grain.at()
+        or is_brushed(@lowered(), @sand.load, grain.at(), @sand.grains[i].at())
+        or is_crowded_off(old @sand.grains, grain.at(), @sand.grains[i].at())
+    }
+  }
+  // The page is told of every move, so it never goes on showing sand that has gone.
+  claim every method { @changes > old @changes or @sand.grains == old @sand.grains }
 
 pub fn Sweep.new(take sand: Sand, take path: Path) -> Sweep {
+  claim identical(result.sand, sand) and identical(result.path, path)
+  claim result.step == 0 and result.hand == :lifting and result.strokes == 0
+
   Sweep { tally: Tally(sand.grains), sand, path }
 }
 
@@ -43,6 +64,9 @@ pub fn Sweep.pose(self, after: Size = 0) -> Pose { @path.poses[(@step + after) %
 const most_pointed_out = 150
 
 pub fn Sweep.last_strays(self) -> List<Spot> {
+  spec strays = @sand.grains.filter(grain => not grain.at().is_in_ring())
+  claim result == if strays.size <= 150 { strays.map(grain => grain.at()) } else { [] }
+
   if @tally.strays > most_pointed_out { return [] }
   @sand.grains.filter_map(grain => if grain.at().is_in_ring() { none } else { grain.at() })
 }
@@ -57,22 +81,19 @@ fn Sweep.lowered(self) -> Pose? {
 // Lets a moment pass.
 pub fn Sweep.advance(edit self, hand: Hand) {
   spec before = old @sand.grains
-  claim @hand == hand and identical(@path, old @path)
-  claim if hand != :hurrying { @step == (old @step + 1) % @path.poses.size }
-  claim @sand.laid == old @sand.laid and @sand.grains.size == before.size
+  claim @hand == hand
+
+  // The brush takes one step, or four in a hurry, and goes round for ever.
+  claim @step == (old @step + if hand == :hurrying { 4 } else { 1 }) % @path.poses.size
+
+  // Each lowering is one stroke, however long it's held, and nothing else is.
+  claim @strokes == old @strokes + Int(hand == :lowering and old @hand != :lowering)
 
   // Waiting costs nothing: under a lifted brush, sand that isn't piled up stays where it is.
   claim every i in 0..before.size {
     if hand != :lowering and depth_at(before, cell_of(before[i].at())) <= piles.steepest_slope {
       @sand.grains[i].at() == before[i].at()
     }
-  }
-
-  // A grain moves only when the lowered brush or other grains push it.
-  claim every i in 0..before.size {
-    @sand.grains[i].at() == before[i].at()
-      or is_brushed(@lowered(), @sand.load, before[i].at(), @sand.grains[i].at())
-      or is_crowded_off(before, before[i].at(), @sand.grains[i].at())
   }
 
   if hand == :lowering and @hand != :lowering { @strokes += 1 }

@@ -30,6 +30,9 @@ pub fn cell_of(spot: Spot) -> Int {
 
 // The spot in the middle of a cell.
 pub fn middle_of(cell: Int) -> Spot {
+  proved require 0 <= cell < cell_count
+  claim never panics
+
   middle = cell_width / 2 - margin
   Spot {
     x: cell % cells_across * cell_width + middle,

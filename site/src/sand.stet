@@ -1,6 +1,7 @@
 // All the sand on the tray. Only this file can move a grain.
 import ./brush { Pose }
 import ./grain { Color, Grain }
+import ./load { cells_add_up, load_on }
 import ./luck { Luck }
 import ./piles { cell_of, depth_at }
 import ./strokes
@@ -52,6 +53,9 @@ pub fn Sand.advance(edit self, lowered: Pose?) -> Int {
   claim @laid == old @laid and @grains.size == before.size
   claim every i in 0..before.size { @grains[i].color == before[i].color }
 
+  // The load is a true count of the sand that the brush found in front of it.
+  claim @load == if lowered is some(pose) { load_on(pose, before) } else { 0 }
+
   // The count is 0 only if nothing has moved.
   claim if result == 0 { @grains == before }
 
@@ -63,6 +67,8 @@ pub fn Sand.advance(edit self, lowered: Pose?) -> Int {
   }
 
   @load = if lowered is some(pose) { strokes.load_of(pose, @depths) } else { 0 }
+  proof if lowered is some(pose) { cells_add_up(pose, before, @depths, piles.cell_count) }
+
   var pushed = 0
   for i, edit grain in @grains {
     // The grains before this one have had their turn, and the rest are as they were.

@@ -92,6 +92,14 @@ test "a brush that's held down across the heap scatters some of it, but not most
   expect 1000 < sand.grains.count(grain => not grain.at().is_in_ring()) < 10000
 }
 
+test "a brush holds 3,000 grains, and spills with one more" {
+  count = each(3000, 3001)
+  var sand = tower(count, Spot { x: 202, y: 65 })
+  _ = sand.advance(Pose { at: Spot { x: 200, y: 0 }, dx: -unit, dy: 0 })
+  expect sand.load == count
+  expect sand.grains.count(grain => grain.at().y > 66) == if count == 3000 { 0 } else { count }
+}
+
 test "the load is the sand in front of the brush, and nothing once it's lifted" {
   var sand = Sand(layer(190, -10, 10, 20) + layer(100, -10, 4, 20) + layer(190, 100, 10, 20))
   _ = sand.advance(Pose { at: Spot { x: 202, y: 0 }, dx: -unit, dy: 0 })

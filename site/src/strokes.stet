@@ -1,5 +1,6 @@
 // How the brush pushes a grain. Loose arithmetic proposes a place for it, and `is_fair` decides.
 import ./brush { Pose, half_width, unit }
+import ./load { load_in }
 import ./luck { Luck }
 import ./piles
 import ./tray { Spot }
@@ -29,6 +30,9 @@ pub fn stroke_of(pose: Pose, load: Int) -> Stroke {
 // How many grains the brush has in front of it, to the nearest cell. Those in the ring have
 // arrived, and don't count.
 pub fn load_of(pose: Pose, depths: [u32]) -> Int {
+  proved require depths.size == piles.cell_count
+  claim result == load_in(pose, depths, depths.size)
+
   var load = 0
   for cell, depth in depths {
     if depth == 0 { continue }

@@ -1,5 +1,6 @@
 // A game: the sand, and the brush on its way round. It has no clock, and never ends by itself.
 import ./brush { Pose }
+import ./load { load_on }
 import ./path { Path }
 import ./piles { cell_of, depth_at }
 import ./sand { Sand, is_brushed, is_crowded_off }
@@ -88,6 +89,9 @@ pub fn Sweep.advance(edit self, hand: Hand) {
 
   // Each lowering is one stroke, however long it's held, and nothing else is.
   claim @strokes == old @strokes + Int(hand == :lowering and old @hand != :lowering)
+
+  // The load that a push is judged by is the sand that lay in front of the brush.
+  claim if @lowered() is some(pose) { @sand.load == load_on(pose, before) }
 
   // Waiting costs nothing: under a lifted brush, sand that isn't piled up stays where it is.
   claim every i in 0..before.size {

@@ -43,7 +43,7 @@ pub spec fn is_crowded_off(grains: [Grain], from: Spot, to: Spot) -> Bool {
 
 // Whether the brush could push a grain from here to there: it's lowered, and it touches the grain.
 pub spec fn is_brushed(lowered: Pose?, load: Int, from: Spot, to: Spot) -> Bool {
-  lowered is some(pose) and pose.touches(from) and strokes.is_fair(pose, load, from, to)
+  lowered is some(pose) and pose.touches(from) and strokes.may_push(pose, load, from, to)
 }
 
 // Lets a moment pass, with the brush lowered somewhere or else lifted. It returns how many grains

@@ -12,7 +12,7 @@ pub const capacity = 3000
 const deepest_ridge = 26
 
 // No push takes a grain further than this along either axis.
-pub const longest_push = 80
+const longest_push = 80
 
 // The brush rides up over the heap, and is sure only of this many grains from each cell of it.
 const skimmed_depth = 7.0
@@ -47,10 +47,30 @@ fn is_in_ridge(pose: Pose, spot: Spot) -> Bool {
   -brush.bristle_depth * unit <= pose.ahead(spot) <= deepest_ridge * unit and pose.spans(spot)
 }
 
+// What a push may do. It shares no limit with `is_fair`, so that a slip in either one shows.
+pub spec fn may_push(pose: Pose, load: Int, from: Spot, to: Spot) -> Bool {
+  to.is_on_tray()
+    and max((to.x - from.x).abs(), (to.y - from.y).abs()) <= 80
+    // The brush pushes, and never pulls.
+    and pose.ahead(to) > 0
+    and if not pose.is_inward() {
+      to.remoteness() >= from.remoteness()
+    } else if load <= 3000 {
+      to.remoteness() <= from.remoteness() and pose.aside(to).abs() <= 66 * unit
+    } else {
+      // A full brush sheds its sand toward the nearer edge.
+      if pose.aside(from) < 0 {
+        pose.aside(to) < pose.aside(from)
+      } else {
+        pose.aside(to) > pose.aside(from)
+      }
+    }
+}
+
 // Where the brush pushes a grain that it touches, from a cell of this depth. It's none if the grain
 // slips under the bristles.
 pub fn push(pose: Pose, load: Int, from: Spot, depth: u32, luck: Luck) -> Spot? {
-  claim if result is some(to) { is_fair(pose, load, from, to) }
+  claim if result is some(to) { may_push(pose, load, from, to) }
 
   // An inward stroke that isn't full loses no ground, and pushes nothing past the brush's edges.
   claim if result is some(to) and pose.is_inward() and load <= capacity {
@@ -71,13 +91,17 @@ pub fn push(pose: Pose, load: Int, from: Spot, depth: u32, luck: Luck) -> Spot? 
   if is_fair(pose, load, from, to) { to } else { none }
 }
 
-pub fn is_fair(pose: Pose, load: Int, from: Spot, to: Spot) -> Bool {
+fn is_fair(pose: Pose, load: Int, from: Spot, to: Spot) -> Bool {
   is_near = (to.x - from.x).abs() <= longest_push and (to.y - from.y).abs() <= longest_push
-  is_near and to.is_on_tray() and match stroke_of(pose, load) {
+  is_near and to.is_on_tray() and pose.ahead(to) > 0 and match stroke_of(pose, load) {
     :gathering => to.remoteness() <= from.remoteness() and pose.spans(to)
-    :spilling => true
+    :spilling => is_toward_edge(pose.aside(from), pose.aside(to))
     :scattering => to.remoteness() >= from.remoteness()
   }
+}
+
+fn is_toward_edge(from: Int, to: Int) -> Bool {
+  if from < 0 { to < from } else { to > from }
 }
 
 // The chance that the bristles catch a grain.

@@ -48,4 +48,12 @@ proof fn is_near_if_under(x: Int, y: Int, dx: Int, dy: Int, ahead: Int, aside: I
   prove (x * x + y * y) * (dx * dx + dy * dy) == ahead * ahead + aside * aside
 }
 
-pub fn Pose.is_inward(self) -> Bool { @at.x * @dx + @at.y * @dy < 0 }
+pub fn Pose.is_inward(self) -> Bool {
+  // A stroke is inward just if creeping along its heading brings the brush nearer the center. This
+  // magnifies the tray a million times, which makes the heading a very small step.
+  spec x = @at.x * 1000000
+  spec y = @at.y * 1000000
+  claim result == ((x + @dx) * (x + @dx) + (y + @dy) * (y + @dy) < x * x + y * y)
+
+  @at.x * @dx + @at.y * @dy < 0
+}

@@ -11,11 +11,16 @@ pub type Path { pub readonly poses: List<Pose> }
     if spot.is_on_tray() { is_swept(@poses, spot) }
   }
   // The brush never jumps, even from the end of the loop back to its start.
-  claim @poses.size > 0 and is_step(@poses[@poses.size - 1], @poses[0])
-  claim every i in 1..@poses.size { is_step(@poses[i - 1], @poses[i]) }
+  claim @poses.size > 0 and is_smooth(@poses[@poses.size - 1], @poses[0])
+  claim every i in 1..@poses.size { is_smooth(@poses[i - 1], @poses[i]) }
 
+// These two are written apart from the checks below, so that a slip in a check shows.
 spec fn is_swept(poses: [Pose], spot: Spot) -> Bool {
-  any pose in poses { sweeps(pose, spot) }
+  any pose in poses { pose.touches(spot) and if not spot.is_in_ring() { pose.is_inward() } else { true } }
+}
+
+spec fn is_smooth(from: Pose, to: Pose) -> Bool {
+  max((to.at.x - from.at.x).abs(), (to.at.y - from.at.y).abs()) <= 8
 }
 
 // Outside the ring only an inward stroke counts, since no other could bring a stray home.

@@ -13,7 +13,7 @@ pub const cell_count = cells_across * cells_across
 pub const steepest_slope = 8
 
 // A grain that's crowded off a pile goes at most this far along each axis.
-pub const longest_slide = 8
+const longest_slide = 8
 
 // The tray's center is this far from the top and the left of the cells.
 pub const margin = cells_across * cell_width / 2
@@ -80,7 +80,7 @@ pub fn slide(from: Spot, depths: [u32], luck: Luck) -> Spot? {
 }
 
 pub spec fn is_beside(a: Spot, b: Spot) -> Bool {
-  (a.x - b.x).abs() <= longest_slide and (a.y - b.y).abs() <= longest_slide
+  (a.x - b.x).abs() <= 8 and (a.y - b.y).abs() <= 8
 }
 
 fn stumble(luck: F64) -> Int {

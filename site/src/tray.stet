@@ -28,3 +28,6 @@ pub fn Spot.is_in_ring(self) -> Bool { @remoteness() <= ring_radius * ring_radiu
 
 expect Spot { x: 0, y: -372 }.is_on_tray() and not Spot { x: 264, y: 264 }.is_on_tray()
 expect Spot { x: -108, y: 0 }.is_in_ring() and not Spot { x: 77, y: 77 }.is_in_ring()
+
+// Every claim about the tray or the heap rests on these two, so their very edges are pinned.
+expect not Spot { x: 372, y: 1 }.is_on_tray() and not Spot { x: -1, y: 108 }.is_in_ring()

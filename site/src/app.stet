@@ -1,11 +1,36 @@
 // The page has two screens: sweeping the picture, and pouring the heap.
 import widgets/dialog
+import ./grain { Grain }
+import ./sand { Sand }
+import ./sweep { Sweep }
+import ./pouring { Pouring }
+import ./scores { Bests }
 import ./holds { HoldButton }
 import ./readouts
 import ./session
 import ./sound
 import ./stream_view { Stream }
 import ./tray_view { Tray }
+
+// These cover every handler, task and timer of the page, including any that's added later.
+
+// Once a picture is laid, its sand changes only by the moments of its sweep.
+claim never uses Grain.move_to except [Sand.advance]
+claim never uses Sand.advance except [Sweep.advance]
+claim never uses Sweep.advance except [session.glide]
+claim never uses session.glide except [session.pass_time]
+
+// There's no time limit. Only the player's buttons can replace a sweep or offer to end it.
+claim never uses Sweep.new except [session.opening_game, session.lay]
+claim never uses session.lay except [session.offer_new_picture, PouredChoices]
+claim never uses session.offer_new_picture except [SweepingChoices, session.is_asking]
+claim never uses session.offer_to_pour except [SweepingChoices, session.is_asking]
+claim never uses Pouring.new except [session.offer_to_pour]
+claim never uses Bests.record except [session.offer_to_pour]
+
+// The heap is poured, and a result recorded, only after the player has said yes.
+claim before Pouring.new(_) { dialog.confirm returned true }
+claim before Bests.record(_, _, _) { dialog.confirm returned true }
 
 live strays = session.game.tally.strays
 
@@ -51,13 +76,18 @@ view Sweeping() {
       <HoldButton asked={:hurrying} aria-label="Hold to hurry">"Hurry"<kbd>"→"</kbd></HoldButton>
     </div>
     <readouts.Heap title="In the heap"/>
-    <div class="choices">
-      <button class.primary={@strays == 0} on.click={session.offer_to_pour()}>
-        "Pour into the stream"
-      </button>
-      <button class="ghost" on.click={session.offer_new_picture()}>"New picture"</button>
-    </div>
+    <SweepingChoices/>
     <footer><readouts.Caption/><sound.Switch/></footer>
+  </div>
+}
+
+// The claims above let this view and `PouredChoices` off, so they hold nothing but buttons.
+view SweepingChoices() {
+  <div class="choices">
+    <button class.primary={@strays == 0} on.click={session.offer_to_pour()}>
+      "Pour into the stream"
+    </button>
+    <button class="ghost" on.click={session.offer_new_picture()}>"New picture"</button>
   </div>
 }
 
@@ -74,11 +104,15 @@ view Poured() {
   <div class="panel">
     <readouts.Score/>
     <readouts.Heap title="Given to the stream"/>
-    <div class="choices">
-      <button class="primary" on.click={session.lay(session.picture.next())}>"Next picture"</button>
-      <button on.click={session.lay(session.picture)}>"Sweep it again"</button>
-    </div>
+    <PouredChoices/>
     <footer><readouts.Caption/><sound.Switch/></footer>
+  </div>
+}
+
+view PouredChoices() {
+  <div class="choices">
+    <button class="primary" on.click={session.lay(session.picture.next())}>"Next picture"</button>
+    <button on.click={session.lay(session.picture)}>"Sweep it again"</button>
   </div>
 }
 

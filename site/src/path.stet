@@ -16,7 +16,9 @@ pub type Path { pub readonly poses: List<Pose> }
 
 // These two are written apart from the checks below, so that a slip in a check shows.
 spec fn is_swept(poses: [Pose], spot: Spot) -> Bool {
-  any pose in poses { pose.touches(spot) and if not spot.is_in_ring() { pose.is_inward() } else { true } }
+  any pose in poses {
+    pose.touches(spot) and if not spot.is_in_ring() { pose.is_inward() } else { true }
+  }
 }
 
 spec fn is_smooth(from: Pose, to: Pose) -> Bool {

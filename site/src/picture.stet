@@ -4,6 +4,8 @@ import ./figures { Figure, Route }
 import ./grain { Grain }
 import ./palettes { Palette }
 import ./pattern
+import ./sand { Sand }
+import ./sweep { Sweep }
 
 pub type Number = Int where 1 <= it <= 99999
 
@@ -21,6 +23,12 @@ pub fn Picture.next(self) -> Picture { Picture(Number.of(@number + 1) else 1) }
 pub fn Picture.grains(self) -> List<Grain> {
   var rng = random.new(@number)
   pattern.lay(edit rng)
+}
+
+pub fn Picture.sweep(self) -> Sweep {
+  claim result.sand.grains == @grains() and identical(result.path, @route.path())
+
+  Sweep(Sand(@grains()), @route.path())
 }
 
 expect Picture(99999).next().number == 1

@@ -12,6 +12,10 @@ pub type Pouring {
   pub readonly seconds: F64 = 0.0,
   counts: List<Int>,
 }
+  // Each color's ribbon is as wide as its true share.
+  claim @counts.size == Color.all.size
+  claim every color: Color { @counts[Int(color)] == @drops.count(drop => drop == color) }
+  claim every method { @drops == old @drops }
 
 pub fn Pouring.new(grains: [Grain]) -> Pouring {
   // The stream gets just what's in the heap: every grain of each color, and no stray.
@@ -28,11 +32,7 @@ pub fn Pouring.share_of(self, color: Color) -> F64 {
   F64(@counts[Int(color)]) / F64(max(@drops.size, 1))
 }
 
-pub fn Pouring.advance(edit self, seconds: F64) {
-  claim @drops == old @drops
-
-  @seconds += seconds
-}
+pub fn Pouring.advance(edit self, seconds: F64) { @seconds += seconds }
 
 // How long ago this share of the heap had left the bowl. It's negative until then.
 pub fn Pouring.age_at(self, share: F64) -> F64 { @seconds - pause_seconds - share * pour_seconds }

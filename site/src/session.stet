@@ -5,7 +5,6 @@ import widgets/dialog
 import ./holds
 import ./picture { Number, Picture }
 import ./pouring { Pouring }
-import ./sand { Sand }
 import ./scores { Bests, Score }
 import ./sweep { Sweep }
 
@@ -16,7 +15,7 @@ const moment_ms = 1000.0 / 60.0
 const most_moments_in_a_frame = 3.0
 
 pub var picture = Picture(asked_number() else random_number())
-pub var game = game_of(@picture)
+pub var game = opening_game()
 
 // How many times a picture has been laid afresh.
 pub var layings = 0
@@ -30,7 +29,8 @@ pub var part_moment = 0.0
 live bests = storage.slot("bests", Bests {})
 pub live best = @bests.value.by_picture.get(@picture.number)
 
-fn game_of(laid: Picture) -> Sweep { Sweep(Sand(laid.grains()), laid.route.path()) }
+// This is only for the page's first moment. Any later game comes from `lay`.
+fn opening_game() -> Sweep { @picture.sweep() }
 
 // An address such as ?picture=12 names a picture.
 fn asked_number() -> Number? { Number.of(try (try router.query("picture")).to_int()) }
@@ -45,7 +45,7 @@ task name_picture_in_address {
 
 pub fn lay(next: Picture) {
   holds.release_all()
-  @game = game_of(next)
+  @game = next.sweep()
   @picture = next
   @pouring = none
   @layings += 1
@@ -85,9 +85,11 @@ fn end_sweeping() {
   @bests.change(it => it.record(number, score))
 }
 
+fn is_asking() -> Bool { offer_to_pour.running or offer_new_picture.running }
+
 // Everything waits while a question is open, so that the figures in it stay true.
 task pass_time {
-  run while not offer_to_pour.running and not offer_new_picture.running
+  run while not is_asking()
 
   var last_frame = await Window.next_frame()
   loop {

@@ -2,6 +2,7 @@
 import router
 import storage
 import widgets/dialog
+import ./grain { Color }
 import ./holds
 import ./picture { Number, Picture }
 import ./pouring { Pouring }
@@ -22,6 +23,13 @@ pub var layings = 0
 
 // Once the heap is being poured, the sweeping is over.
 pub var pouring: Pouring? = none
+
+// The stream has the heap that the player gathered, for as long as it runs.
+tested claim if @pouring is some(poured) {
+  Color.all.all(
+    color => poured.drops.count(drop => drop == color) == @game.tally.heaped[Int(color)]
+  )
+}
 
 // How much of the next moment has gone by, which lets the brush glide between its steps.
 pub var part_moment = 0.0

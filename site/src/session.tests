@@ -1,5 +1,6 @@
 import test_tabs { BrowserTab, css, open_blank_tab, wait }
-import ./player { gather, numbers, open_picture, pour, strays }
+import ./player { advice, gather, numbers, open_picture, pour, strays }
+import ./sweep { Hand }
 
 with test_tabs
 
@@ -79,4 +80,80 @@ test "damaged or full storage doesn't stop the pouring" {
   tab.set_storage_full(true)
   pour(tab)
   expect tab.is_visible("Next picture")
+}
+
+// All that a player could lose to a timer.
+fn standing(tab: BrowserTab) -> (Text, List<Text>, List<Int>) {
+  (tab.address(), tab.texts(css("h1, dialog, .score, .heap, .caption")), sample(tab))
+}
+
+// Ten minutes in sight, with a frame each second, and then a month hidden, where only timers run.
+fn leave_alone(tab: BrowserTab) {
+  tab.set_frame_rate(1)
+  wait(10m)
+  tab.hide()
+  wait(30 * 24h)
+  tab.show()
+  wait(5s)
+  tab.set_frame_rate(20)
+}
+
+test "a picture waits as long as it's left alone, whether or not it's been begun" {
+  set_time_limit(5m)
+  tab = open_picture(1)
+  if each(false, true) {
+    gather(tab)
+    wait(10s)  // The new heap slumps for a while.
+  }
+
+  before = standing(tab)
+  leave_alone(tab)
+  expect standing(tab) == before and tab.stored(:local, "bests") is none
+
+  left = strays(tab)
+  gather(tab)
+  expect strays(tab) < left
+}
+
+test "a question waits as long for its answer, and holds the brush still" {
+  set_time_limit(5m)
+  tab = open_picture(1)
+  tab.key_down("space")
+  wait(200ms)
+  tab.click(each("Pour into the stream", "New picture"))
+  before = (standing(tab), advice(tab))
+  wait(2500ms)
+  expect advice(tab) == before.1
+  leave_alone(tab)
+  expect (standing(tab), advice(tab)) == before and tab.is_visible("Keep sweeping")
+}
+
+test "the page's game is just the rules' game, given the same hand at each moment" {
+  set_time_limit(5m)
+  var rules = Picture(1).sweep()
+
+  // A frame never has more than three moments, so at this rate each has exactly three.
+  tab = open_blank_tab()
+  tab.set_frame_rate(10)
+  tab.visit("/?picture=1")
+  turns: [(Str, Hand, Int)] = [
+    ("right", :hurrying, 10),
+    ("space", :lowering, 40),
+    ("shift", :lifting, 5),
+    ("space", :lowering, 5),
+    ("right", :hurrying, 5),
+    ("space", :lowering, 20),
+  ]
+
+  for (key, hand, frames) in turns {
+    tab.key_down(key)
+    wait(100ms * frames)
+    tab.key_up(key)
+    for _ in 0..3 * frames { rules.advance(hand) }
+    expect numbers(tab, ".strays, .strokes") == [rules.tally.strays, rules.strokes]
+    expect numbers(tab, ".heap .count") == rules.tally.heaped
+  }
+
+  pour(tab)
+  expect caption(tab).ends_with("best is {rules.tally.strays.with_commas()} strays in 3 strokes.")
 }

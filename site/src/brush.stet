@@ -28,6 +28,9 @@ pub fn Pose.spans(self, spot: Spot) -> Bool {
 }
 
 pub fn Pose.touches(self, spot: Spot) -> Bool {
+  // The bristles are a bar of 132 spots by 12, with no gaps.
+  claim result == (-12 * unit <= @ahead(spot) <= 0 and @aside(spot).abs() <= 66 * unit)
+
   // The brush never acts at a distance.
   claim if result {
     (spot.x - @at.x).abs() <= half_width + 2 and (spot.y - @at.y).abs() <= half_width + 2

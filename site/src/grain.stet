@@ -11,6 +11,7 @@ pub type Grain { pub readonly color: Color, x: Coordinate, y: Coordinate }
 
 pub fn Grain.new(color: Color, at: Spot) -> Grain {
   require at.is_on_tray()
+  claim result.color == color and result.at() == at
 
   Grain { color, x: at.x, y: at.y }
 }
@@ -19,6 +20,7 @@ pub fn Grain.at(self) -> Spot { Spot { x: @x, y: @y } }
 
 pub fn Grain.move_to(edit self, to: Spot) {
   proved require to.is_on_tray()
+  claim @at() == to and @color == old @color
 
   @x = to.x
   @y = to.y

@@ -55,6 +55,8 @@ pub proof fn load_is_close(pose: Pose, grains: [Grain]) {
   }
 }
 
+// A grain is at most two spots from the middle of its cell along each axis, which changes how far
+// ahead, aside or out it is by at most four.
 proof fn nudge_is_small(pose: Pose, a: Spot, b: Spot, slack: Int) {
   require (a.x - b.x).abs() <= 2, (a.y - b.y).abs() <= 2, slack == 0 or slack == -4
   claim if is_carried(pose, a, slack) { is_carried(pose, b, slack + 4) }

@@ -73,6 +73,8 @@ pub fn Sand.advance(edit self, lowered: Pose?) -> Int {
   for i, edit grain in @grains {
     // The grains before this one have had their turn, and the rest are as they were.
     invariant every later in i..before.size { @grains[later] == before[later] }
+
+    // Each of those that moved was pushed. The prover can find this itself, but far more slowly.
     invariant every done in 0..i {
       @grains[done].at() == before[done].at()
         or is_brushed(lowered, @load, before[done].at(), @grains[done].at())

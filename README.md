@@ -30,33 +30,57 @@ It's written in Stet, whose pages are experimental. It has been tried only in Ch
 
 **Proved**
 
-- The number of grains of each color never changes during a sweep, and no grain leaves the tray
-  (`sand.stet`, `grain.stet`).
+- A sweep starts with its picture's own grains and path. However it's changed after that, it keeps
+  the path and the number of grains of each color, and no grain leaves the tray (`picture.stet`,
+  `sweep.stet`, `sand.stet`, `grain.stet`).
 - A grain moves only if the lowered brush touches it, or if it's crowded off a pile onto a much
   lower one close by. The brush touches nothing far from it, and while it's lifted, sand that isn't
   piled up stays where it is (`sweep.stet`, `sand.stet`, `brush.stet`).
-- The tally of strays, and of each color in the heap, is a true count (`tally.stet`, `sweep.stet`).
-- The grains that are handed to the stream are just the heap's, color for color (`pouring.stet`).
-- Recording a result never raises a picture's fewest strays, or changes another picture's best
-  (`scores.stet`).
+- The load that decides whether the brush is full is a true count of the sand under and just before
+  it, outside the ring. It's counted by cells, so only a grain within four spots of that area's
+  bounds can be misjudged (`load.stet`, `sweep.stet`).
+- The brush takes one step in a moment, or four in a hurry. Each lowering is one stroke, and nothing
+  else is (`sweep.stet`).
+- The tally of strays, and of each color in the heap, is a true count. The strays that are listed
+  for circling are all of them once there are 150 or fewer, and none until then (`tally.stet`,
+  `sweep.stet`).
+- A pouring has just the heap of the sand that it's given, color for color (`pouring.stet`).
+- Recording a result keeps the better of it and the picture's best: the fewest strays, and then the
+  fewest strokes. No other picture's best is changed or added (`scores.stet`).
+- Nothing in the page moves a grain except by the moments of a sweep. Only the code behind the four
+  buttons that pour or lay a picture can pour the heap, record a result or lay a new sweep, and the
+  first two wait for a yes (`app.stet`).
+
+That last one is about which code may call which. It wouldn't see a timer that was put inside those
+buttons' code, or code that swapped the whole game for a saved copy or for `opening_game` again. The
+tests of the page, below, look for those. No claim says what the page draws or shows.
+
+The claims take their geometry from `Spot.remoteness`, `is_on_tray`, `is_in_ring`, `Pose.ahead` and
+`Pose.aside`, which the code uses too. Those are only tested.
 
 **Checked on every call, by a check that's proved**
 
 - The brush's path is an unbroken loop that passes over every spot of the tray, and does so on an
   inward stroke wherever that's outside the ring (`path.stet`). A path is checked as each picture is
   laid. That all eight of the page's paths pass is tested.
-- An inward brush that isn't full never pushes a grain further from the center or past its own
-  edges, and an outward one never pushes a grain nearer (`strokes.stet`). A push that would is
-  dropped, and the grain stays. Measuring how full the brush is is only tested.
+- A pushed grain lands close by, and ahead of the brush. An outward brush never pushes it nearer the
+  center. An inward one with up to 3,000 grains never pushes it further from the center or past its
+  own edges, and one with more pushes it toward the nearer edge (`strokes.stet`). A push that would
+  break this is dropped, and the grain stays.
 
 **Only tested**
 
 - That sand does move: inward strokes bring it home, outward ones scatter it, a full brush spills at
-  both edges, and piles slump and come to rest. One whole picture is swept to no strays, and so is a
-  thin layer of sand under each of the four figures.
-- That there's no time limit. The rules have no clock, and a test lets the brush idle for three rounds.
-- The patterns, the figures on the page, the controls, and where the sand, the brush and its path are
-  drawn.
+  both edges, and piles slump and come to rest. One whole picture is swept to no strays. So are a
+  thin layer of sand, and a grain on every spot of the rim, on each of the eight paths.
+- That no spot traps a stray. For every spot outside the ring, on each of the eight paths, there's a
+  step at which the brush brings a lone grain nearer the center, on the four extremes of its luck.
+- That the page plays the rules' game: for one run of keys, its figures and its recorded best are
+  exactly the rules'. In every page test that pours, the stream's sand is compared with the heap.
+- That the page waits. An untouched picture, a begun one and each open question are left for ten
+  minutes in sight and then a month hidden, and are as they were.
+- The patterns, the figures on the page, the controls, saving the bests, and where the sand, the
+  brush and its path are drawn.
 
 The circles round strays, and the stream's banks and water, were only checked by eye. The sound's
 switch is tested, but nobody has listened to the sound.
@@ -67,7 +91,7 @@ It's all in site/src.
 
 | | |
 |-|-|
-| The rules | `tray`, `grain`, `brush`, `strokes`, `piles`, `sand`, `path`, `sweep`, `tally`, `pouring`, `scores` |
+| The rules | `tray`, `grain`, `brush`, `strokes`, `load`, `piles`, `sand`, `path`, `sweep`, `tally`, `pouring`, `scores` |
 | What a picture's number decides | `picture`, `pattern`, `motifs`, `palettes`, `figures` |
 | The page's state | `session`, `holds` |
 | What's seen and heard | `app`, `readouts`, `advice`, `sound`, `stream`, and each `_view`, `_art` and `_pixels` file |

@@ -15,6 +15,7 @@ import ./tray_view { Tray }
 // These cover every handler, task and timer of the page, including any that's added later.
 
 // Once a picture is laid, its sand changes only by the moments of its sweep.
+claim never uses Sand.new except [session.opening_game, session.lay]
 claim never uses Grain.move_to except [Sand.advance]
 claim never uses Sand.advance except [Sweep.advance]
 claim never uses Sweep.advance except [session.glide]

@@ -1,4 +1,4 @@
-import test_tabs { css, role, wait }
+import test_tabs { becomes_true, css, role, wait }
 import ./picture { Picture }
 import ./player { advice, gather, numbers, open_picture, strays, wait_for_advice }
 
@@ -65,4 +65,16 @@ test "a color's bar shows its share, in that color" {
   laid = Picture(1).grains().count(grain => grain.color == :bold)
   style = tab.attribute(css(".heap li:nth-child(3) .bar span"), "style") else ""
   expect style.contains("width: {100 * heaped / laid}%") and style.contains("240, 106, 85")
+}
+
+// The first inward stroke of a heart ends in its dent, far from the center.
+test "the page says to let go before a stroke turns outward short of the center" {
+  set_time_limit(120s)
+  tab = open_picture(3)
+  wait_for_advice(tab, "Heading in. Hold to gather.")
+  tab.key_down("space")
+  expect becomes_true(8s, () => advice(tab).ends_with("Let go."))
+  expect advice(tab) == "About to turn outward. Let go."
+  wait(250ms)
+  expect advice(tab) == "About to turn outward. Let go."
 }

@@ -16,6 +16,14 @@ pub table Advice | words: Str {
 const arrival = 45.0
 
 pub fn advice_for(game: Sweep, hand: Hand) -> Advice {
+  spec poses = game.path.poses
+  spec has_time = every after in 0..=20 { poses[(game.step + after) % poses.size].is_inward() }
+
+  // The page calls for the brush to be down just while it will head inward for another third of a
+  // second, so a player who takes that long to let go scatters nothing.
+  claim (result is :lower | :gathering | :spilling)
+    == (has_time and (hand == :lowering or game.tally.strays != 0))
+
   pose = game.pose()
   has_arrived = pose.at.distance() < arrival
   if hand != :lowering {

@@ -2,7 +2,7 @@ import ./figures { Figure, Route }
 import ./grain { Color, Grain }
 import ./picture { Picture }
 
-fn sweep_of(grains: List<Grain>, figure: Figure = :rings, is_clockwise: Bool = true) -> Sweep {
+pub fn sweep_of(grains: List<Grain>, figure: Figure = :rings, is_clockwise: Bool = true) -> Sweep {
   Sweep(Sand(grains), Route { figure, is_clockwise }.path())
 }
 
@@ -16,7 +16,7 @@ fn play_round(edit sweep: Sweep, lowers: fn(Pose) -> Bool) {
 fn is_careful(pose: Pose) -> Bool { pose.is_inward() and pose.at.distance() > 50.0 }
 
 // Grains all over the tray, right up to its rim, but few enough to be quick.
-fn dusting() -> List<Grain> {
+pub fn dusting() -> List<Grain> {
   var grains = List<Grain>()
   for y in -372..=372 by 12 {
     for x in -372..=372 by 12 {

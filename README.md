@@ -11,6 +11,7 @@ invented geometry, with no sacred figures.
 
 - **Hold** Space, the tray or "Hold to sweep" to lower the brush. Gold arrows show where its path
   runs inward. Inward strokes gather, outward ones scatter, and a full brush spills at its edges.
+  The page says when to let go.
 - **Hold** → or "Hurry" to send the lifted brush along faster.
 - **Pour** whenever you like. There's no time limit, and the last few strays are circled for you.
 
@@ -41,6 +42,8 @@ It's written in Stet, whose pages are experimental. It has been tried only in Ch
   bounds can be misjudged (`load.stet`, `sweep.stet`).
 - The brush takes one step in a moment, or four in a hurry. Each lowering is one stroke, and nothing
   else is (`sweep.stet`).
+- The advice calls for the brush to be down just while it will head inward for another third of a
+  second, except that it asks for no new stroke once there are no strays (`advice.stet`).
 - The tally of strays, and of each color in the heap, is a true count. The strays that are listed
   for circling are all of them once there are 150 or fewer, and none until then (`tally.stet`,
   `sweep.stet`).
@@ -75,6 +78,8 @@ The claims take their geometry from `Spot.remoteness`, `is_on_tray`, `is_in_ring
   thin layer of sand, and a grain on every spot of the rim, on each of the eight paths.
 - That no spot traps a stray. For every spot outside the ring, on each of the eight paths, there's a
   step at which the brush brings a lone grain nearer the center, on the four extremes of its luck.
+- That a player who goes by the advice's words, and lets go up to 0.3 seconds late, never scatters
+  and gathers all of a thin layer, on each of the eight paths.
 - That the page plays the rules' game: for one run of keys, its figures and its recorded best are
   exactly the rules'. In every page test that pours, the stream's sand is compared with the heap.
 - That the page waits. An untouched picture, a begun one and each open question are left for ten

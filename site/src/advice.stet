@@ -8,12 +8,13 @@ pub table Advice | words: Str {
   gathering      | "Gathering."
   spilling       | "Full, and spilling at the edges."
   arrived        | "At the center. Let go."
+  turning        | "About to turn outward. Let go."
   scattering     | "Scattering. Let go."
   done           | "Every grain is in the heap."
 }
 
-// This far from the center, a person has just time to let go before the brush heads out again.
-const arrival = 45.0
+// A person needs this many moments to read the advice and let go.
+const moments_to_let_go = 20
 
 pub fn advice_for(game: Sweep, hand: Hand) -> Advice {
   spec poses = game.path.poses
@@ -25,15 +26,16 @@ pub fn advice_for(game: Sweep, hand: Hand) -> Advice {
     == (has_time and (hand == :lowering or game.tally.strays != 0))
 
   pose = game.pose()
-  has_arrived = pose.at.distance() < arrival
+  stays_inward = every after in 0..=moments_to_let_go { game.pose(after: after).is_inward() }
   if hand != :lowering {
     if game.tally.strays == 0 { return :done }
-    return if pose.is_inward() and not has_arrived { :lower } else { :wait }
+    return if stays_inward { :lower } else { :wait }
   }
 
   match strokes.stroke_of(pose, game.sand.load) {
     :scattering => :scattering
+    _ if not stays_inward => if pose.at.is_in_ring() { :arrived } else { :turning }
     :spilling => :spilling
-    :gathering => if has_arrived { :arrived } else { :gathering }
+    :gathering => :gathering
   }
 }

@@ -62,7 +62,7 @@ view Sweeping() {
     <p>
       "Gather it all inside the ring. Hold the brush down along the "
       <em>"gold arrows"</em>
-      ", and let go at the center. Outward strokes scatter, and a full brush spills. "
+      ", and let go where they end. Outward strokes scatter, and a full brush spills. "
       "Take as long as you like."
     </p>
   </header>

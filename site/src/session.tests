@@ -166,3 +166,40 @@ test "a reload asks before it throws away a sweep" {
   tab.reload()
   expect tab.browser_messages() == ["Leave site?"]
 }
+
+type Stage = untouched | hurried | begun | asked_to_pour | declined | poured | laid_again | left
+
+fn play_until(tab: BrowserTab, stage: Stage) {
+  if stage == :untouched { return }
+  key = if stage == :hurried { "right" } else { "space" }
+  tab.key_down(key)
+  wait(100ms)
+  tab.key_up(key)
+  if stage is :asked_to_pour | :declined { tab.click("Pour into the stream") }
+  if stage == :declined { tab.click("Keep sweeping") }
+  if stage is :poured | :laid_again { pour(tab) }
+  if stage == :laid_again { tab.click("Sweep it again") }
+  if stage == :left {
+    tab.click("New picture")
+    tab.click("Leave it")
+  }
+}
+
+test "the browser asks before the page is left just while there's a sweep to lose" {
+  set_time_limit(5m)
+  stage = each(Stage.all)
+  tab = open_picture(1)
+  play_until(tab, stage)
+  expect tab.browser_messages() == []
+  tab.reload()
+  expect tab.browser_messages().size == Int(stage is :begun | :asked_to_pour | :declined)
+}
+
+// Chromium asks at Back as well, but a test's `back` doesn't report that.
+test "it also asks before a sweep's tab is closed, or sent to another address" {
+  set_time_limit(120s)
+  tab = open_picture(1)
+  play_until(tab, :begun)
+  if each(true, false) { tab.close() } else { tab.visit("/?picture=9") }
+  expect open_blank_tab().browser_messages() == ["Leave site?"]
+}

@@ -17,8 +17,8 @@ invented geometry, with no sacred figures.
 
 A picture's number decides its pattern, its colors and the brush's path, so an address such as
 `?picture=7` shows a friend the same one. The browser keeps your best result for each picture: the
-fewest strays, and then the fewest strokes. It doesn't keep a sweep that's under way, so a reload
-lays the picture afresh.
+fewest strays, and then the fewest strokes. It doesn't keep a sweep that's under way, so it asks
+before a reload, Back or closing the tab would lose one.
 
     stet run --watch    # serves the page
     stet prove          # proves the claims
@@ -84,6 +84,7 @@ The claims take their geometry from `Spot.remoteness`, `is_on_tray`, `is_in_ring
   exactly the rules'. In every page test that pours, the stream's sand is compared with the heap.
 - That the page waits. An untouched picture, a begun one and each open question are left for ten
   minutes in sight and then a month hidden, and are as they were.
+- That the browser asks before the page is left, just while a picture is begun and not yet poured.
 - The patterns, the figures on the page, the controls, saving the bests, and where the sand, the
   brush and its path are drawn.
 

@@ -51,6 +51,15 @@ task name_picture_in_address {
   router.replace("?picture={@picture.number}")
 }
 
+// The player has begun this picture and not poured it, so leaving it would lose their work.
+live is_under_way = @game.strokes > 0 and @pouring is none
+
+task guard_the_sweep {
+  run while @is_under_way
+
+  await router.ask_before_leaving("Leave this picture?")
+}
+
 pub fn lay(next: Picture) {
   holds.release_all()
   @game = next.sweep()
@@ -63,7 +72,7 @@ pub action offer_new_picture() {
   skip if running
 
   detail = "The sand that you've gathered won't be poured."
-  if @game.strokes == 0 or await ask("Leave this picture?", detail, "Leave it") {
+  if not @is_under_way or await ask("Leave this picture?", detail, "Leave it") {
     lay(@picture.next())
   }
 }

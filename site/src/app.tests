@@ -148,3 +148,12 @@ test "random steps don't break the page" {
   tab.run_random_steps(25)
   expect tab.count(css("h1")) == 1
 }
+
+test "letting go of the Space that held the brush doesn't answer a question" {
+  tab = open_picture(1)
+  tab.key_down("space")
+  tab.click("Pour into the stream")
+  tab.key_repeat("space")
+  tab.key_up("space")
+  expect tab.is_visible("Pour the heap?")
+}

@@ -157,3 +157,26 @@ test "letting go of the Space that held the brush doesn't answer a question" {
   tab.key_up("space")
   expect tab.is_visible("Pour the heap?")
 }
+
+test "a question is answered by the first new press, and never by a key that was already down" {
+  set_time_limit(5m)
+  (choice, held) = (each("Pour into the stream", "New picture"), each("space", "enter", "right"))
+  tab = open_picture(1)
+  tab.key_down("space")
+  wait(100ms)
+  tab.key_up("space")
+
+  tab.focus("Hold to sweep")
+  tab.key_down(held)
+  tab.click(choice)
+  tab.key_repeat(held)
+
+  // A key that's let go in another window is never heard to come up.
+  if each(false, true) { tab.hide() } else { tab.key_up(held) }
+  tab.show()
+  expect tab.is_visible("Keep sweeping")
+
+  tab.press("space")
+  expect not tab.is_visible("Keep sweeping") and tab.is_visible("Hold to sweep")
+  expect not is_lowered(tab) and tab.attribute("Hold to hurry", "aria-pressed") == "false"
+}

@@ -85,6 +85,7 @@ The claims take their geometry from `Spot.remoteness`, `is_on_tray`, `is_in_ring
 - That the page waits. An untouched picture, a begun one and each open question are left for ten
   minutes in sight and then a month hidden, and are as they were.
 - That the browser asks before the page is left, just while a picture is begun and not yet poured.
+- That a key which was holding the brush doesn't answer a question as it comes up.
 - The patterns, the figures on the page, the controls, saving the bests, and where the sand, the
   brush and its path are drawn.
 

@@ -28,18 +28,22 @@ pub fn press_key(event: KeyEvent, asked: Hand) {
   if not event.repeat { @holders[:key(event.key)] = asked }
 }
 
-// Firefox would press the focused button as Space comes up, unless that's prevented too.
+// A key that went down for the brush mustn't press the focused button as it comes up. Firefox would
+// let it press any, and Chromium one in a dialog.
 pub fn release_key(event: KeyEvent) {
   if @holders.swap_remove(:key(event.key)) is not none { event.prevent_default() }
 }
 
-pub fn release_all() { @holders = Map() }
+// Whatever is being held stops asking for anything, but is remembered until it comes up.
+pub fn lift_brush() {
+  for _, edit asked in @holders { asked = :lifting }
+}
 
 // A key that's let go in another window is never reported.
 task release_on_leaving {
   loop {
     await Window.wait_for(["blur"])
-    release_all()
+    @holders = Map()
   }
 }
 

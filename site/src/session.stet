@@ -61,7 +61,7 @@ task guard_the_sweep {
 }
 
 pub fn lay(next: Picture) {
-  holds.release_all()
+  holds.lift_brush()
   @game = next.sweep()
   @picture = next
   @pouring = none
@@ -90,9 +90,9 @@ pub action offer_to_pour() {
   if await ask("Pour the heap?", detail, "Pour") { end_sweeping() }
 }
 
-// The brush is lifted first, since the dialog would keep the page from hearing a key come up.
+// The brush is lifted first, so that the game goes on afterward only from a new press.
 fn ask(question: Str, detail: Str, accept: Str) -> Bool {
-  holds.release_all()
+  holds.lift_brush()
   await dialog.confirm(question, detail: detail, accept: accept, decline: "Keep sweeping")
 }
 

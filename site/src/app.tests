@@ -180,3 +180,11 @@ test "a question is answered by the first new press, and never by a key that was
   expect not tab.is_visible("Keep sweeping") and tab.is_visible("Hold to sweep")
   expect not is_lowered(tab) and tab.attribute("Hold to hurry", "aria-pressed") == "false"
 }
+
+// This is an ordinary window at 400%.
+test "in a window 320 pixels wide, the stroke count isn't cut off" {
+  tab = open_picture(1)
+  tab.resize(320, 568)
+  box = tab.bounding_box(css(".strokes"))
+  expect box.x + box.width <= 320.0
+}

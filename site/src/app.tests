@@ -1,4 +1,4 @@
-import test_tabs { css, open_tab, wait }
+import test_tabs { BrowserTab, css, open_tab, wait }
 import ./player { advice, is_coral, is_lowered, numbers, open_picture, pour, strays }
 
 with test_tabs
@@ -187,4 +187,23 @@ test "in a window 320 pixels wide, the stroke count isn't cut off" {
   tab.resize(320, 568)
   box = tab.bounding_box(css(".strokes"))
   expect box.x + box.width <= 320.0
+}
+
+// The page clips what doesn't fit, so it never overflows, and each part has to be measured.
+fn expect_nothing_cut_off(tab: BrowserTab) {
+  // These lie on both sides of the width at which the layout changes.
+  for width in [280, 320, 360, 600, 601, 800, 1280] {
+    tab.resize(width, 500)
+    for box in tab.bounding_boxes(css("h1, p, dt, dd, .count, button, .tray, .stream")) {
+      expect 0.0 <= box.x and box.x + box.width <= F64(width)
+    }
+  }
+}
+
+test "nothing on either screen is cut off at the side, in a narrow window or a wide one" {
+  set_time_limit(120s)
+  tab = open_picture(1)
+  expect_nothing_cut_off(tab)
+  pour(tab)
+  expect_nothing_cut_off(tab)
 }

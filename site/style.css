@@ -46,8 +46,9 @@ h1 { font-size: 1.9rem; font-weight: 400; line-height: 1.1; letter-spacing: -0.0
   padding: 0 2.5rem 1.5rem 0.5rem;
 }
 
-.controls { display: grid; grid-template-columns: 1fr auto; gap: 0.8rem 0.5rem }
-.controls > :first-child { grid-column: 1 / -1 }
+.controls { display: flex; flex-wrap: wrap; gap: 0.8rem 0.5rem }
+.controls > :first-child { flex-basis: 100% }
+.controls > .primary { flex: 1 0 auto }
 
 .controls button {
   height: 3.4rem;

@@ -23,8 +23,8 @@ claim never uses session.glide except [session.pass_time]
 
 // There's no time limit. Only the player's buttons can replace a sweep or offer to end it.
 claim never uses Sweep.new except [session.opening_game, session.lay]
-claim never uses session.lay except [session.offer_new_picture, PouredChoices]
-claim never uses session.offer_new_picture except [SweepingChoices, session.is_asking]
+claim never uses session.lay except [session.offer_picture]
+claim never uses session.offer_picture except [SweepingChoices, PouredChoices, session.is_asking]
 claim never uses session.offer_to_pour except [SweepingChoices, session.is_asking]
 claim never uses Pouring.new except [session.offer_to_pour]
 claim never uses Bests.record except [session.offer_to_pour]
@@ -32,6 +32,11 @@ claim never uses Bests.record except [session.offer_to_pour]
 // The heap is poured, and a result recorded, only after the player has said yes.
 claim before Pouring.new(_) { dialog.confirm returned true }
 claim before Bests.record(_, _, _) { dialog.confirm returned true }
+
+// Nor is a sweep that's under way replaced without a yes.
+claim before session.lay(_) {
+  dialog.confirm returned true or session.is_under_way returned false
+}
 
 live strays = session.game.tally.strays
 
@@ -88,7 +93,9 @@ view SweepingChoices() {
     <button class.primary={@strays == 0} on.click={session.offer_to_pour()}>
       "Pour into the stream"
     </button>
-    <button class="ghost" on.click={session.offer_new_picture()}>"New picture"</button>
+    <button class="ghost" on.click={session.offer_picture(session.picture.next())}>
+      "New picture"
+    </button>
   </div>
 }
 
@@ -112,8 +119,10 @@ view Poured() {
 
 view PouredChoices() {
   <div class="choices">
-    <button class="primary" on.click={session.lay(session.picture.next())}>"Next picture"</button>
-    <button on.click={session.lay(session.picture)}>"Sweep it again"</button>
+    <button class="primary" on.click={session.offer_picture(session.picture.next())}>
+      "Next picture"
+    </button>
+    <button on.click={session.offer_picture(session.picture)}>"Sweep it again"</button>
   </div>
 }
 

@@ -52,15 +52,15 @@ task name_picture_in_address {
 }
 
 // The player has begun this picture and not poured it, so leaving it would lose their work.
-live is_under_way = @game.strokes > 0 and @pouring is none
+fn is_under_way() -> Bool { @game.strokes > 0 and @pouring is none }
 
 task guard_the_sweep {
-  run while @is_under_way
+  run while is_under_way()
 
   await router.ask_before_leaving("Leave this picture?")
 }
 
-pub fn lay(next: Picture) {
+fn lay(next: Picture) {
   holds.lift_brush()
   @game = next.sweep()
   @picture = next
@@ -68,13 +68,11 @@ pub fn lay(next: Picture) {
   @layings += 1
 }
 
-pub action offer_new_picture() {
+pub action offer_picture(next: Picture) {
   skip if running
 
   detail = "The sand that you've gathered won't be poured."
-  if not @is_under_way or await ask("Leave this picture?", detail, "Leave it") {
-    lay(@picture.next())
-  }
+  if not is_under_way() or await ask("Leave this picture?", detail, "Leave it") { lay(next) }
 }
 
 pub action offer_to_pour() {
@@ -102,7 +100,7 @@ fn end_sweeping() {
   @bests.change(it => it.record(number, score))
 }
 
-fn is_asking() -> Bool { offer_to_pour.running or offer_new_picture.running }
+fn is_asking() -> Bool { offer_to_pour.running or offer_picture.running }
 
 // Everything waits while a question is open, so that the figures in it stay true.
 task pass_time {

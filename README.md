@@ -53,7 +53,7 @@ It's written in Stet, whose pages are experimental. It has been tried only in Ch
 - Nothing in the page moves a grain except by the moments of a sweep. Only the code behind the four
   buttons that pour or lay a picture can pour the heap, record a result or lay a new sweep. The first
   two wait for a yes, and so does the third if `is_under_way` says that a sweep would be lost. What
-  it says is only tested (`app.stet`).
+  it says is only tested. Nothing but pouring and the sound's switch writes to storage (`app.stet`).
 
 That last one is about which code may call which. It wouldn't see a timer that was put inside those
 buttons' code, or code that swapped the whole game for a saved copy or for `opening_game` again. The

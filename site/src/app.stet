@@ -29,6 +29,9 @@ claim never uses session.offer_to_pour except [SweepingChoices, session.is_askin
 claim never uses Pouring.new except [session.offer_to_pour]
 claim never uses Bests.record except [session.offer_to_pour]
 
+// Nothing else can overwrite the saved bests.
+claim never uses Storage.set except [session.offer_to_pour, sound.Switch]
+
 // The heap is poured, and a result recorded, only after the player has said yes.
 claim before Pouring.new(_) { dialog.confirm returned true }
 claim before Bests.record(_, _, _) { dialog.confirm returned true }

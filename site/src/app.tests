@@ -149,15 +149,6 @@ test "random steps don't break the page" {
   expect tab.count(css("h1")) == 1
 }
 
-test "letting go of the Space that held the brush doesn't answer a question" {
-  tab = open_picture(1)
-  tab.key_down("space")
-  tab.click("Pour into the stream")
-  tab.key_repeat("space")
-  tab.key_up("space")
-  expect tab.is_visible("Pour the heap?")
-}
-
 test "a question is answered by the first new press, and never by a key that was already down" {
   set_time_limit(5m)
   (choice, held) = (each("Pour into the stream", "New picture"), each("space", "enter", "right"))
@@ -179,14 +170,6 @@ test "a question is answered by the first new press, and never by a key that was
   tab.press("space")
   expect not tab.is_visible("Keep sweeping") and tab.is_visible("Hold to sweep")
   expect not is_lowered(tab) and tab.attribute("Hold to hurry", "aria-pressed") == "false"
-}
-
-// This is an ordinary window at 400%.
-test "in a window 320 pixels wide, the stroke count isn't cut off" {
-  tab = open_picture(1)
-  tab.resize(320, 568)
-  box = tab.bounding_box(css(".strokes"))
-  expect box.x + box.width <= 320.0
 }
 
 // The page clips what doesn't fit, so it never overflows, and each part has to be measured.

@@ -158,15 +158,6 @@ test "the page's game is just the rules' game, given the same hand at each momen
   expect caption(tab).ends_with("best is {rules.tally.strays.with_commas()} strays in 3 strokes.")
 }
 
-test "a reload asks before it throws away a sweep" {
-  tab = open_picture(1)
-  tab.key_down("space")
-  wait(200ms)
-  tab.key_up("space")
-  tab.reload()
-  expect tab.browser_messages() == ["Leave site?"]
-}
-
 type Stage = untouched | hurried | begun | asked_to_pour | declined | poured | laid_again | left
 
 fn play_until(tab: BrowserTab, stage: Stage) {

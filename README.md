@@ -7,6 +7,17 @@ stray grains as you can, and then pour the heap into a stream.
 It borrows from the Buddhist practice of sweeping up a finished sand mandala. The patterns are
 invented geometry, with no sacred figures.
 
+## Open questions
+
+The spec doesn't settle these.
+
+- Should a sweep that's under way be saved? Today the browser asks before it's left. But a browser
+  that drops a background tab by itself doesn't ask, and a phone's may not.
+- Should the shortest tap lower the brush? Today the page looks at the hand sixty times a second,
+  and a tap that falls between two looks does nothing.
+- Should "Hold to gather" come early? Today it comes as the brush turns inward, so on petals and
+  hearts a player who waits for it can keep missing a little sand at the rim.
+
 ## Playing
 
 - **Hold** Space, the tray or "Hold to sweep" to lower the brush. Gold arrows show where its path
@@ -43,7 +54,8 @@ It's written in Stet, whose pages are experimental. It has been tried only in Ch
 - The brush takes one step in a moment, or four in a hurry. Each lowering is one stroke, and nothing
   else is (`sweep.stet`).
 - The advice calls for the brush to be down just while it will head inward for another third of a
-  second, except that it asks for no new stroke once there are no strays (`advice.stet`).
+  second, except that it asks for no new stroke once there are no strays (`advice.stet`). Its words
+  are only tested.
 - The tally of strays, and of each color in the heap, is a true count. The strays that are listed
   for circling are all of them once there are 150 or fewer, and none until then (`tally.stet`,
   `sweep.stet`).
@@ -51,9 +63,10 @@ It's written in Stet, whose pages are experimental. It has been tried only in Ch
 - Recording a result keeps the better of it and the picture's best: the fewest strays, and then the
   fewest strokes. No other picture's best is changed or added (`scores.stet`).
 - Nothing in the page moves a grain except by the moments of a sweep. Only the code behind the four
-  buttons that pour or lay a picture can pour the heap, record a result or lay a new sweep. The first
-  two wait for a yes, and so does the third if `is_under_way` says that a sweep would be lost. What
-  it says is only tested. Nothing but pouring and the sound's switch writes to storage (`app.stet`).
+  buttons that pour or lay a picture can pour the heap, record a result or lay a new sweep. The
+  first two wait for a yes, and so does the third if `is_under_way` says that a sweep would be lost.
+  What it says is only tested. Nothing but pouring and the sound's switch writes to storage
+  (`app.stet`).
 
 That last one is about which code may call which. It wouldn't see a timer that was put inside those
 buttons' code, or code that swapped the whole game for a saved copy or for `opening_game` again. The
@@ -87,11 +100,11 @@ The claims take their geometry from `Spot.remoteness`, `is_on_tray`, `is_in_ring
   minutes in sight and then a month hidden, and are as they were.
 - That the browser asks before the page is left, just while a picture is begun and not yet poured.
 - That a key which was holding the brush doesn't answer a question as it comes up.
-- The patterns, the figures on the page, the controls, saving the bests, and where the sand, the
-  brush and its path are drawn.
+- The patterns, the figures on the page, the controls, saving the bests, where the sand, the brush
+  and its path are drawn, and that nothing is cut off in windows from 280 pixels wide.
 
 The circles round strays, and the stream's banks and water, were only checked by eye. The sound's
-switch is tested, but nobody has listened to the sound.
+switch is tested, and its levels were measured by hand, but nobody has listened to the sound.
 
 ## The code
 

@@ -16,14 +16,20 @@ pub table Advice | words: Str {
 // A person needs this many moments to read the advice and let go.
 const moments_to_let_go = 20
 
-pub fn advice_for(game: Sweep, hand: Hand) -> Advice {
-  spec poses = game.path.poses
-  spec has_time = every after in 0..=20 { poses[(game.step + after) % poses.size].is_inward() }
+spec fn heads_in(game: Sweep, after: Int) -> Bool {
+  game.path.poses[(game.step + after) % game.path.poses.size].is_inward()
+}
 
-  // The page calls for the brush to be down just while it will head inward for another third of a
-  // second, so a player who takes that long to let go scatters nothing.
-  claim (result is :lower | :gathering | :spilling)
-    == (has_time and (hand == :lowering or game.tally.strays != 0))
+pub fn advice_for(game: Sweep, hand: Hand) -> Advice {
+  spec is_done = hand != :lowering and game.tally.strays == 0
+  spec is_coming = not heads_in(game, 0) and any after in 1..=20 { heads_in(game, after) }
+  spec has_time = every after in 0..=20 { heads_in(game, after) }
+
+  // The page calls for the brush to be down from a third of a second before it turns inward, until
+  // as long before it turns outward. So a player who takes that long misses no sand at the rim, and
+  // scatters none at the end of the stroke.
+  claim (result is not :wait | :arrived | :turning | :scattering | :done)
+    == ((is_coming or has_time) and not is_done)
 
   pose = game.pose()
   stays_inward = every after in 0..=moments_to_let_go { game.pose(after: after).is_inward() }

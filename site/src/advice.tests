@@ -1,6 +1,6 @@
 import ./figures { Figure }
 import ./picture { Picture }
-import ./sweep { dusting, sweep_of }
+import ./sweep { dusting, rim, sweep_of }
 
 // Someone who does what the page says, always this many moments after it says so.
 pub type Follower { plans: Deque<Hand> }
@@ -28,19 +28,16 @@ pub fn Follower.finishes(edit self, take game: Sweep, rounds: Int) -> Bool {
   false
 }
 
-test "a player who follows the advice, and is slow to let go, never scatters and gathers it all" {
-  set_time_limit(120s)
-  var game = sweep_of(dusting(), figure: each(Figure.all), is_clockwise: each(true, false))
-  moments_late = each(0, 18)
-  var lifts_at = 0
-  for moment in 0..3 * game.path.poses.size {
-    words = advice_for(game, game.hand).words
-    if words.contains("Hold") or (game.hand == :lowering and not words.ends_with("Let go.")) {
-      lifts_at = moment + 1 + moments_late
-    }
-
-    game.advance(if moment < lifts_at { :lowering } else { :lifting })
-    expect game.hand != :lowering or game.pose().is_inward()
+test "a follower gathers a thin layer and the rim, and scatters only just before an inward turn" {
+  set_time_limit(5m)
+  (figure, is_clockwise) = (each(Figure.all), each(true, false))
+  var game = sweep_of(dusting() + rim(), figure: figure, is_clockwise: is_clockwise)
+  moments_late = each(0, 9, 18)
+  var follower = Follower(moments_late)
+  for _ in 0..3 * game.path.poses.size {
+    follower.play_moment(edit game)
+    expect game.hand != :lowering
+      or any after in 0..20 - moments_late { game.pose(after: after).is_inward() }
   }
 
   expect game.tally.strays == 0

@@ -29,7 +29,7 @@ pub fn dusting() -> List<Grain> {
 }
 
 // A grain on every spot against the rim, where a push is likeliest to be dropped.
-fn rim() -> List<Grain> {
+pub fn rim() -> List<Grain> {
   var grains = List<Grain>()
   for y in -372..=372 {
     for x in -372..=372 {

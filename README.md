@@ -15,14 +15,13 @@ The spec doesn't settle these.
   that drops a background tab by itself doesn't ask, and a phone's may not.
 - Should the shortest tap lower the brush? Today the page looks at the hand sixty times a second,
   and a tap that falls between two looks does nothing.
-- Should "Hold to gather" come early? Today it comes as the brush turns inward, so on petals and
-  hearts a player who waits for it can keep missing a little sand at the rim.
 
 ## Playing
 
 - **Hold** Space, the tray or "Hold to sweep" to lower the brush. Gold arrows show where its path
   runs inward. Inward strokes gather, outward ones scatter, and a full brush spills at its edges.
-  The page says when to let go.
+  The page says when to hold and when to let go, a third of a second ahead. A quick player scatters
+  a little just before each inward turn.
 - **Hold** → or "Hurry" to send the lifted brush along faster.
 - **Pour** whenever you like. There's no time limit, and the last few strays are circled for you.
 

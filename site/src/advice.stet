@@ -4,6 +4,7 @@ import ./sweep { Hand, Sweep }
 
 pub table Advice | words: Str {
   wait           | "Let it glide for now."
+  ready          | "About to turn inward. Hold to gather."
   lower          | "Heading in. Hold to gather."
   gathering      | "Gathering."
   spilling       | "Full, and spilling at the edges."
@@ -13,8 +14,8 @@ pub table Advice | words: Str {
   done           | "Every grain is in the heap."
 }
 
-// A person needs this many moments to read the advice and let go.
-const moments_to_let_go = 20
+// A person needs this many moments to read the advice, and then press or let go.
+const moments_to_react = 20
 
 spec fn heads_in(game: Sweep, after: Int) -> Bool {
   game.path.poses[(game.step + after) % game.path.poses.size].is_inward()
@@ -28,13 +29,19 @@ pub fn advice_for(game: Sweep, hand: Hand) -> Advice {
   // The page calls for the brush to be down from a third of a second before it turns inward, until
   // as long before it turns outward. So a player who takes that long misses no sand at the rim, and
   // scatters none at the end of the stroke.
-  claim (result is not :wait | :arrived | :turning | :scattering | :done)
+  claim (result is :ready | :lower | :gathering | :spilling)
     == ((is_coming or has_time) and not is_done)
+  claim (result == :ready) == (is_coming and not is_done)
+  claim (result == :done) == is_done
+
+  if hand != :lowering and game.tally.strays == 0 { return :done }
 
   pose = game.pose()
-  stays_inward = every after in 0..=moments_to_let_go { game.pose(after: after).is_inward() }
+  is_inward_soon = any after in 1..=moments_to_react { game.pose(after: after).is_inward() }
+  if is_inward_soon and not pose.is_inward() { return :ready }
+
+  stays_inward = every after in 0..=moments_to_react { game.pose(after: after).is_inward() }
   if hand != :lowering {
-    if game.tally.strays == 0 { return :done }
     return if stays_inward { :lower } else { :wait }
   }
 

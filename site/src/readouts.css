@@ -39,4 +39,9 @@ dt, h2 {
 .brush-state .bar span { background: var(--tone); transition: width 0.12s linear }
 .advice { margin: 0 0 0.45rem; color: var(--tone); font: italic 1.15rem/1.3 var(--font-heading) }
 
+/* The longest advice takes two lines here, and mustn't move the button that it says to press. */
+@media (max-width: 340px) {
+  .advice { min-height: 2.6em }
+}
+
 .caption { margin: 0; color: var(--faint-ink); font-size: 0.82rem }

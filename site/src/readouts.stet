@@ -46,7 +46,7 @@ view Share(pigment: Pigment, heaped: Int, laid: Int) {
 
 pub view BrushState() {
   live advice = advice_for(session.game, holds.hand)
-  live percent = if holds.hand != :lowering or @advice == :scattering {
+  live percent = if holds.hand != :lowering or not session.game.pose().is_inward() {
     0
   } else {
     min(100 * session.game.sand.load / capacity, 100)

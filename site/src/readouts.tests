@@ -78,3 +78,28 @@ test "the page says to let go before a stroke turns outward short of the center"
   wait(250ms)
   expect advice(tab) == "About to turn outward. Let go."
 }
+
+// Picture 1 first heads inward at step 127.
+test "the call to hold comes early, and stays as the brush goes down, which isn't filling yet" {
+  set_time_limit(120s)
+  tab = open_picture(1)
+  wait(1700ms)
+  expect advice(tab) == "Let it glide for now."
+  wait(150ms)
+  expect advice(tab) == "About to turn inward. Hold to gather."
+  tab.key_down("space")
+  wait(100ms)
+  expect advice(tab) == "About to turn inward. Hold to gather."
+  expect tab.attribute(css("[role=meter]"), "aria-valuenow") == "0"
+  wait(250ms)
+  expect advice(tab) == "Gathering."
+}
+
+test "the call to hold doesn't move the button, however narrow the window" {
+  set_time_limit(120s)
+  tab = open_picture(1)
+  tab.resize(each(280, 320, 341), 700)
+  before = tab.bounding_box("Hold to sweep")
+  wait_for_advice(tab, "About to turn inward. Hold to gather.")
+  expect (tab.bounding_box("Hold to sweep").y - before.y).abs() < 1.0
+}

@@ -48,3 +48,9 @@ test "a follower gathers the whole of picture 7 in three rounds, at once or 0.3 
   var follower = Follower(each(0, 18))
   expect follower.finishes(Picture(7).sweep(), 3)
 }
+
+test "a follower gathers the whole of picture 12 in three rounds, at once or 0.3 seconds late" {
+  set_time_limit(15m)
+  var follower = Follower(each(0, 18))
+  expect follower.finishes(Picture(12).sweep(), 3)
+}

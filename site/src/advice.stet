@@ -24,11 +24,13 @@ spec fn heads_in(game: Sweep, after: Int) -> Bool {
 pub fn advice_for(game: Sweep, hand: Hand) -> Advice {
   spec is_done = hand != :lowering and game.tally.strays == 0
   spec is_coming = not heads_in(game, 0) and any after in 1..=20 { heads_in(game, after) }
-  spec has_time = every after in 0..=20 { heads_in(game, after) }
+  spec is_at_center = game.path.poses[game.step].at.is_in_ring()
+  spec has_time = every after in 0..=(if is_at_center { 27 } else { 20 }) { heads_in(game, after) }
 
   // The page calls for the brush to be down from a third of a second before it turns inward, until
-  // as long before it turns outward. So a player who takes that long misses no sand at the rim, and
-  // scatters none at the end of the stroke.
+  // as long before it turns outward, or 27 steps at the center. So a player who takes that long
+  // misses no sand at the rim, scatters none at the end of the stroke, and stops short of the
+  // middle of the heap.
   claim (result is :ready | :lower | :gathering | :spilling)
     == ((is_coming or has_time) and not is_done)
   claim (result == :ready) == (is_coming and not is_done)

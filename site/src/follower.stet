@@ -1,0 +1,29 @@
+// A player for the tests and for slow/followers.stet. The page doesn't use it.
+import ./advice { advice_for }
+import ./sweep { Hand, Sweep }
+
+// Someone who does what the page says, always this many moments after it says so.
+pub type Follower { plans: Deque<Hand> }
+
+pub fn Follower.new(moments_late: Size) -> Follower {
+  var plans = Deque<Hand>()
+  for _ in 0..moments_late { plans.push_back(:lifting) }
+  Follower { plans }
+}
+
+pub fn Follower.play_moment(edit self, edit game: Sweep) {
+  words = advice_for(game, game.hand).words
+  is_holding = words.contains("Hold") or (game.hand == :lowering and not words.ends_with("Let go."))
+  @plans.push_back(if is_holding { :lowering } else { :lifting })
+  game.advance(@plans.pop_front() else panic("a plan was just made"))
+}
+
+// Whether the page comes to say that it's all gathered, within this many rounds of the path.
+pub fn Follower.finishes(edit self, take game: Sweep, rounds: Int) -> Bool {
+  for _ in 0..rounds * game.path.poses.size {
+    @play_moment(edit game)
+    if game.tally.strays == 0 and game.hand != :lowering { return true }
+  }
+
+  false
+}

@@ -20,8 +20,8 @@ The spec doesn't settle these.
 
 - **Hold** Space, the tray or "Hold to sweep" to lower the brush. Gold arrows show where its path
   runs inward. Inward strokes gather, outward ones scatter, and a full brush spills at its edges.
-  The page says when to hold and when to let go, a third of a second ahead. A quick player scatters
-  a little just before each inward turn.
+  The page says when to hold and when to let go, a third of a second ahead, or 0.45 seconds at the
+  center. A quick player scatters a little just before each inward turn.
 - **Hold** → or "Hurry" to send the lifted brush along faster.
 - **Pour** whenever you like. There's no time limit, and the last few strays are circled for you.
 

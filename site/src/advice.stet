@@ -17,6 +17,10 @@ pub table Advice | words: Str {
 // A person needs this many moments to read the advice, and then press or let go.
 const moments_to_react = 20
 
+// The warning is longer at the center, where a brush that's lifted late knocks sand out of a full
+// ring. At 30, a quick player lifts too soon to finish in four rounds.
+const moments_before_center = 27
+
 spec fn heads_in(game: Sweep, after: Int) -> Bool {
   game.path.poses[(game.step + after) % game.path.poses.size].is_inward()
 }
@@ -28,9 +32,8 @@ pub fn advice_for(game: Sweep, hand: Hand) -> Advice {
   spec has_time = every after in 0..=(if is_at_center { 27 } else { 20 }) { heads_in(game, after) }
 
   // The page calls for the brush to be down from a third of a second before it turns inward, until
-  // as long before it turns outward, or 27 steps at the center. So a player who takes that long
-  // misses no sand at the rim, scatters none at the end of the stroke, and stops short of the
-  // middle of the heap.
+  // as long before it turns outward, or 27 steps at the center. So a player who takes a third
+  // of a second misses no sand at the rim, and scatters none at the end of the stroke.
   claim (result is :ready | :lower | :gathering | :spilling)
     == ((is_coming or has_time) and not is_done)
   claim (result == :ready) == (is_coming and not is_done)
@@ -42,7 +45,9 @@ pub fn advice_for(game: Sweep, hand: Hand) -> Advice {
   is_inward_soon = any after in 1..=moments_to_react { game.pose(after: after).is_inward() }
   if is_inward_soon and not pose.is_inward() { return :ready }
 
-  stays_inward = every after in 0..=moments_to_react { game.pose(after: after).is_inward() }
+  warning = if pose.at.is_in_ring() { moments_before_center } else { moments_to_react }
+  stays_inward = every after in 0..=warning { game.pose(after: after).is_inward() }
+  prove stays_inward == has_time and pose.is_inward() == heads_in(game, 0)
   if hand != :lowering {
     return if stays_inward { :lower } else { :wait }
   }

@@ -1,3 +1,4 @@
+import random
 import test_tabs { BrowserTab, css, wait }
 import ./player { is_lowered, numbers, open_picture }
 
@@ -47,4 +48,72 @@ test "twenty instant taps are twenty strokes, and leave the brush lifted" {
   }
 
   expect strokes(tab) == 20 and not is_lowered(tab)
+}
+
+// The rules for presses, in the player's terms.
+type Model {
+  holding: Set<Control> = Set(),
+  was_pressed: Bool = false,
+  is_down: Bool = false,
+  strokes: Int = 0,
+}
+
+fn Model.pass_moment(edit self) {
+  is_down = @was_pressed or not @holding.is_empty()
+  if is_down and not @is_down { @strokes += 1 }
+  @is_down = is_down
+  @was_pressed = false
+}
+
+test "every press lowers the brush and nothing else does, however they're mixed" {
+  set_time_limit(10m)
+  var rng = random.new(each(1..=3)), model = Model {}
+
+  // There's one mouse, so each run keeps it to one place. A control stays in `pressed` until it
+  // comes up, even once the page has stopped heeding it.
+  mouse = if rng.below(2) == 0 { Control.mouse_on_tray } else { :mouse_on_button }
+  controls = [Control.space, :enter, :finger_on_tray, mouse]
+  var pressed = Set<Control>()
+  tab = open_picture(1)
+  for _ in 0..200 {
+    control = controls[rng.below(controls.size)]
+    match rng.below(20) {
+      0..=8 if pressed.has(control) => {
+        release(tab, control)
+        _ = pressed.swap_remove(control)
+        _ = model.holding.swap_remove(control)
+      }
+      0..=1 => {
+        press(tab, control)
+        pressed.add(control)
+        model.holding.add(control)
+        model.was_pressed = true
+      }
+      2..=5 => {
+        tap(tab, control)
+        model.was_pressed = true
+      }
+      6..=7 => tab.press("right")
+      8 => tab.press("ctrl+space")
+      9 if pressed.has(:space) => tab.key_repeat("space")
+      10 if not pressed.has(mouse) => {
+        tab.click("Pour into the stream")
+        tab.click("Keep sweeping")
+        model = Model { is_down: model.is_down, strokes: model.strokes }
+      }
+      11 if not pressed.has(mouse) and rng.below(3) == 0 => {
+        tab.click("New picture")
+        if model.strokes > 0 { tab.click("Leave it") }
+        model = Model {}
+      }
+      else => {
+        // This is several moments, and those after the second change nothing.
+        wait(150ms)
+        model.pass_moment()
+        model.pass_moment()
+      }
+    }
+
+    expect strokes(tab) == model.strokes and is_lowered(tab) == not model.holding.is_empty()
+  }
 }

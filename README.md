@@ -13,8 +13,6 @@ The spec doesn't settle these.
 
 - Should a sweep that's under way be saved? Today the browser asks before it's left. But a browser
   that drops a background tab by itself doesn't ask, and a phone's may not.
-- Should the shortest tap lower the brush? Today the page looks at the hand sixty times a second,
-  and a tap that falls between two looks does nothing.
 
 ## Playing
 
@@ -22,6 +20,10 @@ The spec doesn't settle these.
   runs inward. Inward strokes gather, outward ones scatter, and a full brush spills at its edges.
   The page says when to hold and when to let go, a third of a second ahead, or 0.45 seconds at the
   center. A quick player scatters a little just before each inward turn.
+- **Tap** any of those, however briefly, and the brush goes down for one moment, a sixtieth of a
+  second. That's a stroke. A stroke ends only at a moment with the brush up, so taps that come
+  before the same moment, or before two moments in a row, are one. A tap is dropped if a question
+  opens or a picture is laid before it acts, or if it's made during a question.
 - **Hold** → or "Hurry" to send the lifted brush along faster.
 - **Pour** whenever you like. There's no time limit, and the last few strays are circled for you.
 

@@ -21,6 +21,11 @@ claim never uses Sand.advance except [Sweep.advance]
 claim never uses Sweep.advance except [session.glide]
 claim never uses session.glide except [session.pass_time]
 
+// Only a moment can use up a tap, and only a question or a new picture can drop one.
+claim never uses holds.take_hand except [session.glide]
+claim never uses holds.drop_tap except [holds.take_hand, holds.lift_brush, session.ask]
+claim never uses holds.lift_brush except [session.ask, session.lay]
+
 // There's no time limit. Only the player's buttons can replace a sweep or offer to end it.
 claim never uses Sweep.new except [session.opening_game, session.lay]
 claim never uses session.lay except [session.offer_picture]

@@ -6,6 +6,9 @@ type Holder = key(Text) | pointer(Int)
 // Each is kept apart, so that letting go of one finger doesn't undo what another is doing.
 var holders = Map<Holder, Hand>()
 
+// Whether the brush has been pressed since the last moment, even if it was let go at once.
+var was_pressed = false
+
 pub live hand = if is_asked(:lowering) {
   Hand.lowering
 } else if is_asked(:hurrying) {
@@ -16,8 +19,22 @@ pub live hand = if is_asked(:lowering) {
 
 fn is_asked(wanted: Hand) -> Bool { @holders.any((_, asked) => asked == wanted) }
 
+// The hand for the moment that's about to pass. However short a press was, it gets this one moment.
+pub fn take_hand() -> Hand {
+  taken = if @was_pressed { Hand.lowering } else { @hand }
+  drop_tap()
+  taken
+}
+
+pub fn drop_tap() { @was_pressed = false }
+
+fn hold(holder: Holder, asked: Hand) {
+  @holders[holder] = asked
+  if asked == :lowering { @was_pressed = true }
+}
+
 pub fn press_pointer(event: PointerEvent, asked: Hand) {
-  if event.button == 0 { @holders[:pointer(event.id)] = asked }
+  if event.button == 0 { hold(:pointer(event.id), asked) }
 }
 
 pub fn release_pointer(event: PointerEvent) { _ = @holders.swap_remove(:pointer(event.id)) }
@@ -25,7 +42,7 @@ pub fn release_pointer(event: PointerEvent) { _ = @holders.swap_remove(:pointer(
 pub fn press_key(event: KeyEvent, asked: Hand) {
   if event.ctrl or event.alt or event.meta { return }
   event.prevent_default()
-  if not event.repeat { @holders[:key(event.key)] = asked }
+  if not event.repeat { hold(:key(event.key), asked) }
 }
 
 // A key that went down for the brush mustn't press the focused button as it comes up. Firefox would
@@ -37,6 +54,7 @@ pub fn release_key(event: KeyEvent) {
 // Whatever is being held stops asking for anything, but is remembered until it comes up.
 pub fn lift_brush() {
   for _, edit asked in @holders { asked = :lifting }
+  drop_tap()
 }
 
 // A key that's let go in another window is never reported.

@@ -1,6 +1,7 @@
 import random
-import test_tabs { BrowserTab, css, wait }
-import ./player { is_lowered, numbers, open_picture }
+import test_tabs { BrowserTab, css, open_blank_tab, wait }
+import ./picture { Picture }
+import ./player { is_lowered, numbers, open_picture, strays }
 
 with test_tabs
 
@@ -94,7 +95,7 @@ test "every press lowers the brush and nothing else does, however they're mixed"
         model.was_pressed = true
       }
       6..=7 => tab.press("right")
-      8 => tab.press("ctrl+space")
+      8 if not pressed.has(:space) => tab.press_in("Hold to sweep", "ctrl+space")
       9 if pressed.has(:space) => tab.key_repeat("space")
       10 if not pressed.has(mouse) => {
         tab.click("Pour into the stream")
@@ -116,4 +117,92 @@ test "every press lowers the brush and nothing else does, however they're mixed"
 
     expect strokes(tab) == model.strokes and is_lowered(tab) == not model.holding.is_empty()
   }
+}
+
+test "two taps in the same instant are one stroke" {
+  tab = open_picture(1)
+  tap(tab, :space)
+  tap(tab, each(Control.space, Control.mouse_on_tray))
+  wait(1s)
+  expect strokes(tab) == 1
+}
+
+test "letting go and pressing again in the same instant doesn't end a stroke" {
+  tab = open_picture(1)
+  press(tab, :space)
+  wait(100ms)
+  release(tab, :space)
+  press(tab, :space)
+  wait(100ms)
+  expect strokes(tab) == 1 and is_lowered(tab)
+}
+
+// The brush is crossing the ring as it lifts, so one moment more would change the figures.
+test "a tap lasts one moment, and a second's hold ends at the first moment after it" {
+  set_time_limit(120s)
+  (frames, moments) = each((0, 1), (20, 60))
+  var rules = Picture(1).sweep()
+
+  // A frame never has more than three moments, so at this rate each has exactly three.
+  tab = open_blank_tab()
+  tab.set_frame_rate(10)
+  tab.visit("/?picture=1")
+  wait(100ms * (74 - frames))
+  for _ in 0..3 * (74 - frames) { rules.advance(:lifting) }
+
+  press(tab, :space)
+  if frames > 0 { wait(100ms * frames) }
+  release(tab, :space)
+  wait(100ms)
+  for _ in 0..moments { rules.advance(:lowering) }
+  var longer = copy rules
+  longer.advance(:lowering)
+  for _ in 0..3 * (frames + 1) - moments { rules.advance(:lifting) }
+  for _ in 1..3 * (frames + 1) - moments { longer.advance(:lifting) }
+  expect strokes(tab) == 1 and strays(tab) == rules.tally.strays
+  expect strays(tab) != longer.tally.strays
+}
+
+test "a tap that hasn't acted when a question opens is dropped" {
+  set_time_limit(120s)
+  tab = open_picture(1)
+  tap(tab, :space)
+  wait(100ms)
+  tap(tab, :space)
+  tab.click(each("Pour into the stream", "New picture"))
+  tab.click("Keep sweeping")
+  wait(1s)
+  expect strokes(tab) == 1
+}
+
+test "a tap that hasn't acted when a picture is laid is dropped" {
+  tab = open_picture(1)
+  tap(tab, :space)
+  tab.click("New picture")
+  wait(1s)
+  expect tab.address() == "/?picture=2" and strokes(tab) == 0
+}
+
+test "a tap during a question is dropped, and one just after it counts" {
+  set_time_limit(120s)
+  tab = open_picture(1)
+  tab.click("Pour into the stream")
+
+  // The tray is behind this point.
+  tab.point_at(css("dialog"), -100.0, -100.0)
+  tab.pointer_down()
+  tab.pointer_up()
+
+  // Space on a button answers the question, but tabbing past both leaves nothing with the focus.
+  tab.focus("Pour")
+  tab.press("tab")
+  tap(tab, :space)
+  tab.focus("Keep sweeping")
+  tap(tab, :space)
+  expect not tab.is_visible("Keep sweeping")
+
+  is_tapped_after = each(false, true)
+  if is_tapped_after { tap(tab, :space) }
+  wait(1s)
+  expect strokes(tab) == Int(is_tapped_after)
 }

@@ -91,7 +91,11 @@ pub action offer_to_pour() {
 // The brush is lifted first, so that the game goes on afterward only from a new press.
 fn ask(question: Str, detail: Str, accept: Str) -> Bool {
   holds.lift_brush()
-  await dialog.confirm(question, detail: detail, accept: accept, decline: "Keep sweeping")
+  is_yes = await dialog.confirm(question, detail: detail, accept: accept, decline: "Keep sweeping")
+
+  // The dialog should keep every press from the page, but a tap that gets past it isn't kept.
+  holds.drop_tap()
+  is_yes
 }
 
 fn end_sweeping() {
@@ -118,7 +122,7 @@ task pass_time {
 fn glide(moments: F64) {
   @part_moment += moments
   while @part_moment >= 1.0 {
-    @game.advance(holds.hand)
+    @game.advance(holds.take_hand())
     @part_moment -= 1.0
   }
 }

@@ -2,11 +2,13 @@
 import router
 import storage
 import widgets/dialog
-import ./grain { Color }
+import ./grain { Color, Grain }
 import ./holds
 import ./picture { Number, Picture }
 import ./pouring { Pouring }
+import ./sand { Sand }
 import ./scores { Bests, Score }
+import ./staging { Staging }
 import ./sweep { Sweep }
 
 // A moment is a sixtieth of a second, however fast the screen is.
@@ -38,7 +40,10 @@ live bests = storage.slot("bests", Bests {})
 pub live best = @bests.value.by_picture.get(@picture.number)
 
 // This is only for the page's first moment. Any later game comes from `lay`.
-fn opening_game() -> Sweep { @picture.sweep() }
+fn opening_game() -> Sweep {
+  spots = Staging.spots() else return @picture.sweep()
+  Sweep(Sand(spots.map(spot => Grain(:pale, spot))), @picture.route.path())
+}
 
 // An address such as ?picture=12 names a picture.
 fn asked_number() -> Number? { Number.of(try (try router.query("picture")).to_int()) }

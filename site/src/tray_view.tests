@@ -1,6 +1,8 @@
 import test_tabs { BrowserTab, TestColor, css, wait }
 import ./picture { Picture }
-import ./player { gather, is_coral, open_picture }
+import ./player { gather, is_coral, open_picture, strays }
+import ./staging { Staging }
+import ./tray { Spot }
 
 with test_tabs
 
@@ -60,4 +62,50 @@ fn count_sand(tab: BrowserTab, x: Int, y: Int) -> Int {
   List
     .filled_by(10, i => color_of(tab, ".sand", 768.0, x + 3 * i - 15, y))
     .count(color => color.a > 0)
+}
+
+type Staged { strays: List<Spot> = [] }
+
+// The heap is there because the path is shaded by the share of the sand that's astray.
+Staged is Staging {
+  fn spots(self) -> List<Spot>? {
+    @strays + List.filled_by(2500, i => Spot { x: i % 50 * 3 - 75, y: i / 50 * 3 - 75 })
+  }
+}
+
+// On how many of a spot's four sides there's a pale line, about 14 spots away.
+fn sides_circled(tab: BrowserTab, spot: Spot) -> Int {
+  [(1, 0), (0, 1), (-1, 0), (0, -1)].count(((dx, dy)) => {
+    [14, 13, 15].any(away => {
+      color = color_of(tab, ".overlay", 920.0, spot.x + away * dx, spot.y + away * dy)
+      color.a > 30 and color.b > 180
+    })
+  })
+}
+
+test "a circle is drawn round each of two strays, and not elsewhere" with Staging = Staged {} {
+  Staging.strays = [Spot { x: 200, y: -50 }, Spot { x: -120, y: 260 }]
+  tab = open_picture(1)
+  wait(200ms)
+  expect strays(tab) == 2
+  expect sides_circled(tab, Spot { x: 200, y: -50 }) == 4
+  expect sides_circled(tab, Spot { x: -120, y: 260 }) == 4
+  expect sides_circled(tab, Spot { x: -50, y: 200 }) == 0
+  expect sides_circled(tab, Spot { x: 260, y: -120 }) == 0
+}
+
+test "150 strays are all circled, and 151 aren't at all" with Staging = Staged {} {
+  set_time_limit(5m)
+  count = each(150, 151)
+
+  // These are clear of the path. Two or three strays lie close to each, and share its circle.
+  places = List.filled_by(75, i => Spot { x: i % 15 * 32 - 224, y: -130 - i / 15 * 32 })
+  Staging.strays =
+    List.filled_by(count, i => Spot { x: places[i % 75].x + i / 75, y: places[i % 75].y })
+  tab = open_picture(1)
+  wait(200ms)
+  expect strays(tab) == count
+  for place in places {
+    expect sides_circled(tab, place) == if count == 150 { 4 } else { 0 }
+  }
 }

@@ -11,6 +11,8 @@ import ./tray { Spot }
 const gold = "255 214 120"
 const shadow = "14 12 16"
 
+const circle_radius = 14
+
 // The path is shown for this many steps, with a mark at every few.
 const steps_shown = 260
 const steps_between_marks = 7
@@ -22,19 +24,36 @@ pub fn draw_ring(pen: CanvasRenderingContext2D) {
   outline(pen, "rgb({gold})", 2.0)
 }
 
-// Strays that lie close together share a circle.
 pub fn circle_strays(pen: CanvasRenderingContext2D, strays: [Spot]) {
-  var circled = List<Spot>()
-  for stray in strays {
-    if circled.any(other => F64(other.x - stray.x).hypot(F64(other.y - stray.y)) < 14.0) {
-      continue
-    }
-
-    circled.push(stray)
+  for stray in circle_centers(strays) {
     pen.begin_path()
-    pen.arc(stray.x, stray.y, 14, 0, tau)
+    pen.arc(stray.x, stray.y, circle_radius, 0, tau)
     outline(pen, "rgb(240 232 215 / 0.4)", 1.2)
   }
+}
+
+// Strays that lie close together share a circle.
+fn circle_centers(strays: [Spot]) -> List<Spot> {
+  // Each stray lies within a circle, and each circle holds a stray.
+  claim every stray in strays {
+    any center in result {
+      (stray.x - center.x) * (stray.x - center.x) + (stray.y - center.y) * (stray.y - center.y) < 14 * 14
+    }
+  }
+
+  claim every center in result { strays.has(center) }
+
+  var centers = List<Spot>()
+  for stray in strays {
+    if not centers.any(center => is_in_circle(stray, center)) { centers.push(stray) }
+  }
+
+  centers
+}
+
+fn is_in_circle(spot: Spot, center: Spot) -> Bool {
+  (x, y) = (spot.x - center.x, spot.y - center.y)
+  x * x + y * y < circle_radius * circle_radius
 }
 
 // Gold arrows mark the inward strokes, and small gray dots the outward ones.

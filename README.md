@@ -7,13 +7,6 @@ stray grains as you can, and then pour the heap into a stream.
 It borrows from the Buddhist practice of sweeping up a finished sand mandala. The patterns are
 invented geometry, with no sacred figures.
 
-## Open questions
-
-The spec doesn't settle these.
-
-- Should a sweep that's under way be saved? Today the browser asks before it's left. But a browser
-  that drops a background tab by itself doesn't ask, and a phone's may not.
-
 ## Playing
 
 - **Hold** Space, the tray or "Hold to sweep" to lower the brush. Gold arrows show where its path
@@ -25,19 +18,24 @@ The spec doesn't settle these.
   before the same moment, or before two moments in a row, are one. A tap is dropped if a question
   opens or a picture is laid before it acts, or if it's made during a question.
 - **Hold** → or "Hurry" to send the lifted brush along faster.
-- **Pour** whenever you like. There's no time limit, and the last few strays are circled for you.
+- **Pour** whenever you like. There's no time limit, and once there are 150 strays or fewer,
+  they're circled for you.
 
 A picture's number decides its pattern, its colors and the brush's path, so an address such as
 `?picture=7` shows a friend the same one. The browser keeps your best result for each picture: the
-fewest strays, and then the fewest strokes. It doesn't keep a sweep that's under way, so it asks
-before a reload, Back or closing the tab would lose one.
+fewest strays, and then the fewest strokes.
 
     stet run --watch    # serves the page
     stet prove          # proves the claims
     stet test           # runs the tests, some of them in Chromium
     stet release        # writes the site to site/dist
 
-It's written in Stet, whose pages are experimental. It has been tried only in Chromium.
+## Limits
+
+- A sweep that's under way isn't saved. The browser asks before a reload, Back or closing the tab
+  would lose one. But a browser may drop a tab without asking, as it can in the background or on a
+  phone, and the sweep goes with it.
+- It's written in Stet, whose pages are experimental. It has been tried only in Chromium.
 
 ## The rules, and how they're kept
 
@@ -54,20 +52,23 @@ It's written in Stet, whose pages are experimental. It has been tried only in Ch
   bounds can be misjudged (`load.stet`, `sweep.stet`).
 - The brush takes one step in a moment, or four in a hurry. Each lowering is one stroke, and nothing
   else is (`sweep.stet`).
-- The advice calls for the brush to be down just while it will head inward for another third of a
-  second, except that it asks for no new stroke once there are no strays (`advice.stet`). Its words
-  are only tested.
+- The advice calls for the brush to be down in the 20 steps before it turns inward, and then just
+  while it will head inward for another 20 steps, or 27 once it's inside the ring. But with no
+  strays and the brush lifted, it says only that every grain is in the heap (`advice.stet`). Its
+  words, and that the longer warning falls on just the turns at the center, are only tested.
 - The tally of strays, and of each color in the heap, is a true count. The strays that are listed
   for circling are all of them once there are 150 or fewer, and none until then (`tally.stet`,
   `sweep.stet`).
+- Each listed stray lies within one of the circles that are chosen, and each of those is centered on
+  a stray (`brush_art.stet`). Drawing them is only tested.
 - A pouring has just the heap of the sand that it's given, color for color (`pouring.stet`).
 - Recording a result keeps the better of it and the picture's best: the fewest strays, and then the
   fewest strokes. No other picture's best is changed or added (`scores.stet`).
 - Nothing in the page moves a grain except by the moments of a sweep. Only the code behind the four
   buttons that pour or lay a picture can pour the heap, record a result or lay a new sweep. The
   first two wait for a yes, and so does the third if `is_under_way` says that a sweep would be lost.
-  What it says is only tested. Nothing but pouring and the sound's switch writes to storage
-  (`app.stet`).
+  What it says is only tested. Nothing but pouring and the sound's switch writes to storage.
+  Only the code for a moment, a question or a new picture can use up or drop a tap (`app.stet`).
 
 That last one is about which code may call which. It wouldn't see a timer that was put inside those
 buttons' code, or code that swapped the whole game for a saved copy or for `opening_game` again. The
@@ -93,8 +94,15 @@ The claims take their geometry from `Spot.remoteness`, `is_on_tray`, `is_in_ring
   thin layer of sand, and a grain on every spot of the rim, on each of the eight paths.
 - That no spot traps a stray. For every spot outside the ring, on each of the eight paths, there's a
   step at which the brush brings a lone grain nearer the center, on the four extremes of its luck.
-- That a player who goes by the advice's words, and lets go up to 0.3 seconds late, never scatters
-  and gathers all of a thin layer, on each of the eight paths.
+- That a player who goes by the advice's words, steadily up to 0.3 seconds late in both pressing and
+  letting go, gathers a whole picture within three rounds. `stet test` plays pictures 7 and 12, at
+  once and 0.3 seconds late. slow/followers.stet, which is run by hand, plays one picture on each of
+  the eight paths at every lateness. On a thin layer, at three latenesses on each path, such a
+  player scatters only in the 20 steps before an inward turn.
+- That every press lowers the brush, apart from the dropped taps, and nothing else does. Drawn runs
+  of holds, taps, questions and new pictures are compared with a model of those rules.
+- That circles are drawn round two strays and round 150, and not round 151. A test opens the page on
+  such sand through `staging.stet`, which gives a player the picture's own.
 - That the page plays the rules' game: for one run of keys, its figures and its recorded best are
   exactly the rules'. In every page test that pours, the stream's sand is compared with the heap.
 - That the page waits. An untouched picture, a begun one and each open question are left for ten
@@ -104,8 +112,8 @@ The claims take their geometry from `Spot.remoteness`, `is_on_tray`, `is_in_ring
 - The patterns, the figures on the page, the controls, saving the bests, where the sand, the brush
   and its path are drawn, and that nothing is cut off in windows from 280 pixels wide.
 
-The circles round strays, and the stream's banks and water, were only checked by eye. The sound's
-switch is tested, and its levels were measured by hand, but nobody has listened to the sound.
+The stream's banks and water were only checked by eye. The sound's switch is tested, and its levels
+were measured by hand, but nobody has listened to the sound.
 
 ## The code
 
@@ -117,6 +125,7 @@ It's all in site/src.
 | What a picture's number decides | `picture`, `pattern`, `motifs`, `palettes`, `figures` |
 | The page's state | `session`, `holds` |
 | What's seen and heard | `app`, `readouts`, `advice`, `sound`, `stream`, and each `_view`, `_art` and `_pixels` file |
+| For the tests | `follower`, `staging` |
 
 The page uses Stet's look, dialog and icons. It leaves widgets/shortcuts, which runs a command when a
 key is pressed, because both of the game's keys act for as long as they're held.

@@ -16,7 +16,8 @@ invented geometry, with no sacred figures.
 - **Tap** any of those, however briefly, and the brush goes down for one moment, a sixtieth of a
   second. That's a stroke. A stroke ends only at a moment with the brush up, so taps that come
   before the same moment, or before two moments in a row, are one. A tap is dropped if a question
-  opens or a picture is laid before it acts, or if it's made during a question.
+  opens or a picture is laid before it acts, or if it's made during a question. One that's made just
+  as the tab is hidden acts at the first moment after it's shown.
 - **Hold** → or "Hurry" to send the lifted brush along faster.
 - **Pour** whenever you like. There's no time limit, and once there are 150 strays or fewer,
   they're circled for you.
@@ -43,7 +44,7 @@ fewest strays, and then the fewest strokes.
 
 - A sweep starts with its picture's own grains and path. However it's changed after that, it keeps
   the path and the number of grains of each color, and no grain leaves the tray (`picture.stet`,
-  `sweep.stet`, `sand.stet`, `grain.stet`).
+  `sweep.stet`, `sand.stet`, `grain.stet`). That the page opens on that sweep is only tested.
 - A grain moves only if the lowered brush touches it, or if it's crowded off a pile onto a much
   lower one close by. The brush touches nothing far from it, and while it's lifted, sand that isn't
   piled up stays where it is (`sweep.stet`, `sand.stet`, `brush.stet`).

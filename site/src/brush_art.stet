@@ -37,7 +37,8 @@ fn circle_centers(strays: [Spot]) -> List<Spot> {
   // Each stray lies within a circle, and each circle holds a stray.
   claim every stray in strays {
     any center in result {
-      (stray.x - center.x) * (stray.x - center.x) + (stray.y - center.y) * (stray.y - center.y) < 14 * 14
+      (stray.x - center.x) * (stray.x - center.x) + (stray.y - center.y) * (stray.y - center.y)
+        < 14 * 14
     }
   }
 

@@ -206,3 +206,12 @@ test "a tap during a question is dropped, and one just after it counts" {
   wait(1s)
   expect strokes(tab) == Int(is_tapped_after)
 }
+
+test "hiding the tab doesn't drop a tap" {
+  tab = open_picture(1)
+  tap(tab, :space)
+  tab.hide()
+  tab.show()
+  wait(200ms)
+  expect strokes(tab) == 1 and not is_lowered(tab)
+}

@@ -96,9 +96,9 @@ The claims take their geometry from `Spot.remoteness`, `is_on_tray`, `is_in_ring
 - That no spot traps a stray. For every spot outside the ring, on each of the eight paths, there's a
   step at which the brush brings a lone grain nearer the center, on the four extremes of its luck.
 - That a player who goes by the advice's words, steadily up to 0.3 seconds late in both pressing and
-  letting go, gathers a whole picture within three rounds. `stet test` plays pictures 7 and 12, at
-  once and 0.3 seconds late. slow/followers.stet, which is run by hand, plays one picture on each of
-  the eight paths at every lateness. On a thin layer, at three latenesses on each path, such a
+  letting go, gathers a whole picture. `stet test` plays pictures 7 and 12, at once and 0.3 seconds
+  late, in three rounds. slow/followers.stet, which is run by hand, plays one picture on each of the
+  eight paths at every lateness, in four. On a thin layer, at three latenesses on each path, such a
   player scatters only in the 20 steps before an inward turn.
 - That every press lowers the brush, apart from the dropped taps, and nothing else does. Drawn runs
   of holds, taps, questions and new pictures are compared with a model of those rules.

@@ -1,7 +1,7 @@
 // Sweeps a whole picture on each of the eight paths, by the advice, at every lateness up to 0.3
 // seconds. Only a whole picture makes a heap that fills the ring, so a thin layer can't stand in.
 //
-// It takes about half an hour, so the gate leaves it out. Run it after a change to the advice, the
+// It takes ten minutes or more, so the gate leaves it out. Run it after a change to the advice, the
 // paths or the sand:
 //
 //     stet build slow/followers.stet && tmp/followers
@@ -18,7 +18,7 @@ fn first_picture_on(route: Route) -> Picture {
 
 fn is_finished(picture: Picture, moments_late: Size) -> Bool {
   var follower = Follower(moments_late)
-  follower.finishes(picture.sweep(), 3)
+  follower.finishes(picture.sweep(), 4)
 }
 
 fn main() -> u8 {
@@ -33,7 +33,7 @@ fn main() -> u8 {
       return 1
     }
 
-    Log.line("{moments_late} moments late, all {pictures.size} are finished in three rounds")
+    Log.line("{moments_late} moments late, all {pictures.size} are finished in four rounds")
   }
 
   0

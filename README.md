@@ -10,7 +10,8 @@ invented geometry, with no sacred figures.
 ## Playing
 
 - **Hold** Space, the tray or "Hold to sweep" to lower the brush. Gold arrows show where its path
-  runs inward. Inward strokes gather, outward ones scatter, and a full brush spills at its edges.
+  runs inward, and each run ends in a gold bar, 18 steps before the outward turn. Let go there.
+  Inward strokes gather, outward ones scatter, and a full brush spills at its edges.
   The page says when to hold and when to let go, a third of a second ahead, or 0.45 seconds at the
   center. A quick player scatters a little just before each inward turn.
 - **Tap** any of those, however briefly, and the brush goes down for one moment, a sixtieth of a
@@ -30,6 +31,27 @@ fewest strays, and then the fewest strokes.
     stet prove          # proves the claims
     stet test           # runs the tests, some of them in Chromium
     stet release        # writes the site to site/dist
+
+## Putting a picture down
+
+- **A sweep is saved** in the browser from its first stroke: twice a second, and at the very moment
+  of a reload, a question, another picture, or hiding or closing the tab. Nothing asks before a
+  saved sweep is left.
+- **Opening its picture** by any route resumes it, exactly as if you had lifted the brush and never
+  left. An address that names no picture opens the saved sweep that was last brushed, or else a
+  random picture.
+- **Pouring or "Start over"** removes the picture's saved sweep, whichever tab saved it. Only
+  pouring records a best.
+- **Two tabs** on one picture each play their own sweep, and only the one whose brush was last down
+  saves. It's still that tab after a reload. A tab that's merely open writes nothing.
+- **If a save fails,** the page says so, keeps trying, and asks before the sweep is left. Nothing is
+  thrown out to make room.
+- **A saved sweep that's damaged,** or isn't its picture's sand, is dropped when that picture is
+  opened, and the page says so until the next stroke. Till then a damaged one isn't listed, and an
+  address that names no picture passes it over.
+- **"My pictures"** lists the sweeps that are saved as it opens, last brushed first, and then the
+  poured pictures by number. It counts as a question. Its field takes a number in digits, which may
+  have spaces round it, or a comma as in 99,999.
 
 ## Limits
 

@@ -5,7 +5,7 @@ import ./grain { Grain }
 import ./palettes { Palette }
 import ./pattern
 import ./sand { Sand }
-import ./sweep { Sweep }
+import ./sweep { Progress, Sweep }
 
 pub type Number = Int where 1 <= it <= 99999
 
@@ -29,6 +29,22 @@ pub fn Picture.sweep(self) -> Sweep {
   claim result.sand.grains == @grains() and identical(result.path, @route.path())
 
   Sweep(Sand(@grains()), @route.path())
+}
+
+// It's none unless these are the picture's own grains, wherever they've been swept to.
+pub fn Picture.resume(self, take grains: List<Grain>, progress: Progress) -> Sweep? {
+  claim if result is some(game) {
+    game.sand.grains.size == @grains().size
+      and (every i, own in @grains() { game.sand.grains[i].color == own.color })
+      and game.sand.grains == old grains
+      and identical(game.path, @route.path())
+      and game.progress() == progress
+      and game.hand == :lifting
+  }
+
+  own = @grains()
+  if grains.size != own.size or any i, grain in own { grains[i].color != grain.color } { return none }
+  Sweep.resumed(grains, @route.path(), progress)
 }
 
 expect Picture(99999).next().number == 1

@@ -15,7 +15,8 @@ pub type Sand {
   pub readonly depths: List<u32>,
   // How many grains the brush had in front of it at the latest moment.
   pub readonly load: Int = 0,
-  turn: u32 = 0,
+  // How many moments the sand has been through, which decides its luck in the next.
+  pub readonly turn: u32,
 }
   // The number of grains of each color never changes.
   claim @laid.size == Color.all.size
@@ -25,11 +26,11 @@ pub type Sand {
   claim @depths.size == piles.cell_count
   claim every cell in 0..piles.cell_count { @depths[cell] == depth_at(@grains, cell) }
 
-pub fn Sand.new(take grains: List<Grain>) -> Sand {
-  claim result.grains == old grains
+pub fn Sand.new(take grains: List<Grain>, turn: u32 = 0) -> Sand {
+  claim result.grains == old grains and result.turn == turn
 
   laid = Color.all.map(color => grains.count(grain => grain.color == color))
-  Sand { depths: piles.depths_of(grains), laid, grains }
+  Sand { depths: piles.depths_of(grains), laid, grains, turn }
 }
 
 // Whether the other grains could push one from here to there: it's close by, and the pile that the

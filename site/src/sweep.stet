@@ -1,5 +1,7 @@
 // A game: the sand, and the brush on its way round. It has no clock, and never ends by itself.
+import json { Json }
 import ./brush { Pose }
+import ./grain { Grain }
 import ./load { load_on }
 import ./path { Path }
 import ./piles { cell_of, depth_at }
@@ -56,6 +58,29 @@ pub fn Sweep.new(take sand: Sand, take path: Path) -> Sweep {
   claim result.step == 0 and result.hand == :lifting and result.strokes == 0
 
   Sweep { tally: Tally(sand.grains), sand, path }
+}
+
+// All that a sweep needs to go on, besides its grains and its path.
+pub data Progress { step: Int, strokes: Int, turn: u32, calm_moments: Int }
+Progress is Json
+
+pub fn Sweep.progress(self) -> Progress {
+  Progress { step: @step, strokes: @strokes, turn: @sand.turn, calm_moments: @calm_moments }
+}
+
+// Takes a sweep up again, with the brush lifted. It's none if no begun sweep could be like that.
+pub fn Sweep.resumed(take grains: List<Grain>, take path: Path, progress: Progress) -> Sweep? {
+  claim (result is not none) == (0 <= progress.step < old path.poses.size and progress.strokes > 0)
+  claim if result is some(game) {
+    game.sand.grains == old grains
+      and identical(game.path, old path)
+      and game.progress() == progress
+      and game.hand == :lifting
+  }
+
+  Progress { step, strokes, turn, calm_moments } = progress
+  if not (0 <= step < path.poses.size and strokes > 0) { return none }
+  Sweep { tally: Tally(grains), sand: Sand(grains, turn: turn), path, step, strokes, calm_moments }
 }
 
 // Where the brush will be after this many more steps.

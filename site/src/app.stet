@@ -7,6 +7,7 @@ import ./pouring { Pouring }
 import ./scores { Bests }
 import ./holds { HoldButton }
 import ./readouts
+import ./saving
 import ./session
 import ./sound
 import ./staging { Staging, Unstaged }
@@ -31,6 +32,7 @@ claim never uses holds.lift_brush except [session.ask, session.lay]
 
 // There's no time limit. Only the player's buttons can replace a sweep or offer to end it.
 claim never uses Sweep.new except [session.opening_game, session.lay]
+claim never uses Sweep.resumed except [session.opening_game, session.lay]
 claim never uses session.lay except [session.offer_picture]
 claim never uses session.offer_picture except [SweepingChoices, PouredChoices, session.is_asking]
 claim never uses session.offer_to_pour except [SweepingChoices, session.is_asking]
@@ -38,15 +40,21 @@ claim never uses Pouring.new except [session.offer_to_pour]
 claim never uses Bests.record except [session.offer_to_pour]
 
 // Nothing else can overwrite the saved bests.
-claim never uses Storage.set except [session.offer_to_pour, sound.Switch]
+claim never uses Storage.set except [
+  session.offer_to_pour,
+  sound.Switch,
+  saving.take_turn,
+  saving.save,
+  saving.remove,
+]
 
 // The heap is poured, and a result recorded, only after the player has said yes.
 claim before Pouring.new(_) { dialog.confirm returned true }
 claim before Bests.record(_, _, _) { dialog.confirm returned true }
 
-// Nor is a sweep that's under way replaced without a yes.
+// Nor is a sweep replaced without a yes, unless it has just been saved or there's nothing to save.
 claim before session.lay(_) {
-  dialog.confirm returned true or session.is_under_way returned false
+  dialog.confirm returned true or last saving.save returned true
 }
 
 live strays = session.game.tally.strays
@@ -82,7 +90,7 @@ view Sweeping() {
       "Take as long as you like."
     </p>
   </header>
-  <div class="stage"><Tray key={session.layings}/></div>
+  <div class="stage"><Tray key={session.layings}/><readouts.Notices/></div>
   <div class="panel">
     <readouts.Score/>
     <div class="controls">

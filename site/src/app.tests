@@ -1,5 +1,5 @@
 import test_tabs { BrowserTab, css, open_tab, wait }
-import ./player { advice, is_coral, is_lowered, numbers, open_picture, pour, strays }
+import ./player { advice, is_coral, is_lowered, numbers, open_picture, open_unsaved, pour, strays }
 
 with test_tabs
 
@@ -152,7 +152,7 @@ test "random steps don't break the page" {
 test "a question is answered by the first new press, and never by a key that was already down" {
   set_time_limit(5m)
   (choice, held) = (each("Pour into the stream", "New picture"), each("space", "enter", "right"))
-  tab = open_picture(1)
+  tab = open_unsaved(1)
   tab.key_down("space")
   wait(100ms)
   tab.key_up("space")

@@ -1,7 +1,7 @@
 import random
 import test_tabs { BrowserTab, css, open_blank_tab, wait }
 import ./picture { Picture }
-import ./player { is_lowered, numbers, open_picture, strays }
+import ./player { is_lowered, numbers, open_picture, open_unsaved, strays }
 
 with test_tabs
 
@@ -68,14 +68,16 @@ fn Model.pass_moment(edit self) {
 
 test "every press lowers the brush and nothing else does, however they're mixed" {
   set_time_limit(10m)
-  var rng = random.new(each(1..=3)), model = Model {}
+  seed = each(1..=3)
+  var rng = random.new(seed), model = Model {}
 
   // There's one mouse, so each run keeps it to one place. A control stays in `pressed` until it
   // comes up, even once the page has stopped heeding it.
   mouse = if rng.below(2) == 0 { Control.mouse_on_tray } else { :mouse_on_button }
   controls = [Control.space, :enter, :finger_on_tray, mouse]
   var pressed = Set<Control>()
-  tab = open_picture(1)
+  is_saved = seed == 2
+  tab = if is_saved { open_picture(1) } else { open_unsaved(1) }
   for _ in 0..200 {
     control = controls[rng.below(controls.size)]
     match rng.below(20) {
@@ -104,7 +106,7 @@ test "every press lowers the brush and nothing else does, however they're mixed"
       }
       11 if not pressed.has(mouse) and rng.below(3) == 0 => {
         tab.click("New picture")
-        if model.strokes > 0 { tab.click("Leave it") }
+        if model.strokes > 0 and not is_saved { tab.click("Leave it") }
         model = Model {}
       }
       else => {
@@ -165,7 +167,7 @@ test "a tap lasts one moment, and a second's hold ends at the first moment after
 
 test "a tap that hasn't acted when a question opens is dropped" {
   set_time_limit(120s)
-  tab = open_picture(1)
+  tab = open_unsaved(1)
   tap(tab, :space)
   wait(100ms)
   tap(tab, :space)

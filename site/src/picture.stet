@@ -43,7 +43,10 @@ pub fn Picture.resume(self, take grains: List<Grain>, progress: Progress) -> Swe
   }
 
   own = @grains()
-  if grains.size != own.size or any i, grain in own { grains[i].color != grain.color } { return none }
+  if grains.size != own.size or any i, grain in own { grains[i].color != grain.color } {
+    return none
+  }
+
   Sweep.resumed(grains, @route.path(), progress)
 }
 

@@ -9,6 +9,47 @@ pub fn open_picture(number: Int) -> BrowserTab {
   tab
 }
 
+// No sweep can be saved here, so the page asks before one is left.
+pub fn open_unsaved(number: Int) -> BrowserTab {
+  tab = open_picture(number)
+  tab.set_storage_full(true)
+  tab
+}
+
+// A frame never has more than three moments, so at this rate each has exactly three.
+pub fn open_exactly(address: Str) -> BrowserTab {
+  tab = open_blank_tab()
+  tab.set_frame_rate(10)
+  tab.visit(address)
+  tab
+}
+
+// These two are for a tab from `open_exactly`.
+pub fn glide_for(moments: Int) { wait(100ms * (moments / 3)) }
+
+pub fn hold_for(tab: BrowserTab, moments: Int) {
+  tab.key_down("space")
+  glide_for(moments)
+  tab.key_up("space")
+}
+
+// Picture 7 after one stroke, just let go at step 195 with 79,624 strays.
+pub fn make_first_stroke() -> BrowserTab {
+  tab = open_exactly("/?picture=7")
+  glide_for(105)
+  hold_for(tab, 90)
+  tab
+}
+
+pub fn tap_and_wait(tab: BrowserTab) {
+  tab.press("space")
+  wait(1s)
+}
+
+pub fn score(tab: BrowserTab) -> List<Int> { numbers(tab, ".strays, .strokes") }
+
+pub fn notices(tab: BrowserTab) -> List<Text> { tab.texts(css(".notices p")) }
+
 pub fn is_lowered(tab: BrowserTab) -> Bool {
   tab.attribute("Hold to sweep", "aria-pressed") == "true"
 }

@@ -45,3 +45,8 @@ dt, h2 {
 }
 
 .caption { margin: 0; color: var(--faint-ink); font-size: 0.82rem }
+
+/* These lie over the tray's rim, so that nothing moves under a finger as they come and go. */
+.notices { position: absolute; inset: auto 0 0.2rem; display: grid; gap: 0.2rem; justify-items: center; pointer-events: none }
+.notices p { margin: 0; padding: 0.15rem 0.8rem; border-radius: 1rem; background: #131114e6; font: italic clamp(0.9rem, 3cqmin, 1.15rem)/1.3 var(--font-heading) }
+.notices .trouble { color: #f08d6e }

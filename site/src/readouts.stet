@@ -3,6 +3,7 @@ import ./advice { advice_for }
 import ./grain { Color }
 import ./holds
 import ./palettes { Pigment }
+import ./saving
 import ./session
 import ./strokes { capacity }
 
@@ -57,6 +58,14 @@ pub view BrushState() {
     <span class="bar" role="meter" aria-label="How full the brush is" aria-valuenow={@percent}>
       <span style.width="{@percent}%"></span>
     </span>
+  </div>
+}
+
+pub view Notices() {
+  <div class="notices" role="status">
+    if saving.opening == :resumed { <p>"Carrying on where you left off."</p> }
+    if saving.opening == :unreadable { <p class="trouble">"The saved sweep couldn't be read."</p> }
+    if saving.has_failed { <p class="trouble">"This sweep isn't being saved."</p> }
   </div>
 }
 

@@ -1,4 +1,5 @@
 // The picture that's on the tray, and the game that's being played with it.
+import browser
 import router
 import storage
 import widgets/dialog
@@ -7,7 +8,9 @@ import ./holds
 import ./picture { Number, Picture }
 import ./pouring { Pouring }
 import ./sand { Sand }
+import ./saving
 import ./scores { Bests, Score }
+import ./snapshot
 import ./staging { Staging }
 import ./sweep { Sweep }
 
@@ -17,10 +20,12 @@ const moment_ms = 1000.0 / 60.0
 // After a long frame or a hidden tab, the game carries on from where it was, and doesn't leap.
 const most_moments_in_a_frame = 3.0
 
+const ms_between_saves = 500.0
+
 pub var picture = Picture(asked_number() else random_number())
 pub var game = opening_game()
 
-// How many times a picture has been laid afresh.
+// How many times a picture has been laid on the tray.
 pub var layings = 0
 
 // Once the heap is being poured, the sweeping is over.
@@ -41,9 +46,11 @@ pub live best = @bests.value.by_picture.get(@picture.number)
 
 // This is only for the page's first moment. Any later game comes from `lay`.
 fn opening_game() -> Sweep {
-  spots = Staging.spots() else return @picture.sweep()
+  spots = Staging.spots() else return sweep_of(@picture)
   Sweep(Sand(spots.map(spot => Grain(:pale, spot))), @picture.route.path())
 }
+
+fn sweep_of(opened: Picture) -> Sweep { saving.resumed(opened) else opened.sweep() }
 
 // An address such as ?picture=12 names a picture.
 fn asked_number() -> Number? { Number.of(try (try router.query("picture")).to_int()) }
@@ -56,28 +63,36 @@ task name_picture_in_address {
   router.replace("?picture={@picture.number}")
 }
 
-// The player has begun this picture and not poured it, so leaving it would lose their work.
-fn is_under_way() -> Bool { @game.strokes > 0 and @pouring is none }
+// Returns false if leaving the picture now would lose the player's work.
+fn save() -> Bool {
+  saving.save(@picture.number, @game.progress(), head => snapshot.write(head, @game.sand.grains))
+}
 
-task guard_the_sweep {
-  run while is_under_way()
+task begin_saving { saving.begin(@picture.number, @game.strokes > 0) }
 
-  await router.ask_before_leaving("Leave this picture?")
+// The browser asks only if this last save fails, so that can't be settled ahead of time.
+task save_on_leaving {
+  window.on_beforeunload(event => if not save() { event.prevent_default() })
+  loop {
+    await Window.wait_for(["visibilitychange", "pagehide"])
+    _ = save()
+  }
 }
 
 fn lay(next: Picture) {
   holds.lift_brush()
-  @game = next.sweep()
+  @game = sweep_of(next)
   @picture = next
   @pouring = none
   @layings += 1
+  saving.begin(@picture.number, @game.strokes > 0)
 }
 
 pub action offer_picture(next: Picture) {
   skip if running
 
   detail = "The sand that you've gathered won't be poured."
-  if not is_under_way() or await ask("Leave this picture?", detail, "Leave it") { lay(next) }
+  if save() or await ask("Leave this picture?", detail, "Leave it") { lay(next) }
 }
 
 pub action offer_to_pour() {
@@ -96,6 +111,7 @@ pub action offer_to_pour() {
 // The brush is lifted first, so that the game goes on afterward only from a new press.
 fn ask(question: Str, detail: Str, accept: Str) -> Bool {
   holds.lift_brush()
+  _ = save()
   is_yes = await dialog.confirm(question, detail: detail, accept: accept, decline: "Keep sweeping")
 
   // The dialog should keep every press from the page, but a tap that gets past it isn't kept.
@@ -106,6 +122,9 @@ fn ask(question: Str, detail: Str, accept: Str) -> Bool {
 fn end_sweeping() {
   @pouring = Pouring(@game.sand.grains)
   (number, score) = (@picture.number, Score { strays: @game.tally.strays, strokes: @game.strokes })
+
+  // This comes first, since it makes room for the result.
+  saving.remove(number)
   @bests.change(it => it.record(number, score))
 }
 
@@ -115,19 +134,28 @@ fn is_asking() -> Bool { offer_to_pour.running or offer_picture.running }
 task pass_time {
   run while not is_asking()
 
-  var last_frame = await Window.next_frame()
+  var last_frame = await Window.next_frame(), last_save = last_frame
   loop {
     now = await Window.next_frame()
     moments = min((now - last_frame) / moment_ms, most_moments_in_a_frame)
     last_frame = now
     if edit @pouring is some(pouring) { pouring.advance(moments / 60.0) } else { glide(moments) }
+    if now - last_save >= ms_between_saves {
+      _ = save()
+      last_save = now
+    }
   }
 }
 
 fn glide(moments: F64) {
   @part_moment += moments
+  var was_down = false
   while @part_moment >= 1.0 {
     @game.advance(holds.take_hand())
     @part_moment -= 1.0
+    if @game.hand == :lowering { was_down = true }
   }
+
+  // Saving at once is what tells another tab that its turn is over.
+  if was_down and saving.take_turn(@picture.number) { _ = save() }
 }

@@ -1,5 +1,5 @@
 import test_tabs { BrowserTab, css, open_blank_tab, wait }
-import ./player { advice, gather, numbers, open_picture, pour, strays }
+import ./player { advice, gather, numbers, open_picture, open_unsaved, pour, strays }
 import ./sweep { Hand }
 
 with test_tabs
@@ -29,9 +29,9 @@ test "an untouched picture is swapped at once, and the new one is drawn" {
   expect sample(tab) != before and sample(tab) == sample(open_picture(2))
 }
 
-test "a picture that's been begun is left only after asking" {
+test "a picture that's been begun and can't be saved is left only after asking" {
   set_time_limit(120s)
-  tab = open_picture(1)
+  tab = open_unsaved(1)
   tab.key_down("space")
   wait(200ms)
   tab.click("New picture")
@@ -117,7 +117,7 @@ test "a picture waits as long as it's left alone, whether or not it's been begun
 
 test "a question waits as long for its answer, and holds the brush still" {
   set_time_limit(5m)
-  tab = open_picture(1)
+  tab = open_unsaved(1)
   tab.key_down("space")
   wait(200ms)
   tab.click(each("Pour into the stream", "New picture"))
@@ -179,7 +179,7 @@ fn play_until(tab: BrowserTab, stage: Stage) {
 test "the browser asks before the page is left just while there's a sweep to lose" {
   set_time_limit(5m)
   stage = each(Stage.all)
-  tab = open_picture(1)
+  tab = open_unsaved(1)
   play_until(tab, stage)
   expect tab.browser_messages() == []
   tab.reload()
@@ -187,9 +187,9 @@ test "the browser asks before the page is left just while there's a sweep to los
 }
 
 // Chromium asks at Back as well, but a test's `back` doesn't report that.
-test "it also asks before a sweep's tab is closed, or sent to another address" {
+test "it also asks before an unsaved sweep's tab is closed, or sent to another address" {
   set_time_limit(120s)
-  tab = open_picture(1)
+  tab = open_unsaved(1)
   play_until(tab, :begun)
   if each(true, false) { tab.close() } else { tab.visit("/?picture=9") }
   expect open_blank_tab().browser_messages() == ["Leave site?"]

@@ -1,12 +1,14 @@
 // A sweep as it's saved: a line with a checksum, a line of JSON, and four letters for each grain.
 // That's under 400,000 letters, of the five million or so that a browser will keep.
-import codec
 import crc
 import json { Json }
 import ./grain { Color, Grain }
 import ./picture { Number }
 import ./sweep { Progress }
-import ./tray { Spot }
+import ./tray { Coordinate, Spot, tray_radius }
+
+// The letter for the digit 0. The other digits follow it in ASCII.
+const zero = 48
 
 // Which tab last had the brush down on a sweep, and when.
 pub data Brushing { tab: Text, at_ms: Int }
@@ -18,52 +20,50 @@ Head is Json { is_saved = true }
 pub data Snapshot { head: Head, grains: List<Grain> }
 
 pub fn write(head: Head, grains: [Grain]) -> Text {
-  body = "{json.encode(head)}\n{codec.base64(pack(grains))}"
-  "{checksum(body)}\n{body}"
+  (line, letters) = (json.encode(head), spell(grains))
+  "{checksum(line, letters)}\n{line}\n{letters.utf8() else panic("the letters are ASCII")}"
 }
 
 // It's none if the text is damaged.
 pub fn read(text: Str) -> Snapshot? {
   (sum, some(body)) = text.cut('\n') else return none
-  if sum != checksum(body) { return none }
-  (head, some(sand)) = body.cut('\n') else return none
-  Snapshot {
-    head: try json.try_decode<Head>(head),
-    grains: try unpack(try codec.from_base64(sand)),
-  }
+  (line, some(sand)) = body.cut('\n') else return none
+  letters = sand.bytes.list()
+  if sum != checksum(line, letters) { return none }
+  Snapshot { head: try json.try_decode<Head>(line), grains: try grains_in(letters) }
 }
 
 // This is quick, since it doesn't look at the sand or check for damage.
 pub fn head_of(text: Str) -> Head? { json.try_decode<Head>((try text.cut('\n').1).cut('\n').0) }
 
-fn checksum(body: Str) -> Text { "{crc.crc32(0, body)}" }
+fn checksum(line: Str, letters: [u8]) -> Text { "{crc.crc32(crc.crc32(0, line), letters)}" }
 
-fn pack(grains: [Grain]) -> List<u8> {
-  var bytes = List.filled(3 * grains.size, u8(0))
+// A grain is its column and its row, in two digits of base 64 each, with its color in the first.
+// This runs between two frames, and going by way of bytes and base64 takes twice as long.
+fn spell(grains: [Grain]) -> List<u8> {
+  var letters = List.filled(4 * grains.size, u8(0))
   for i, grain in grains {
-    (bytes[3 * i], bytes[3 * i + 1], bytes[3 * i + 2]) = bytes_of(grain)
+    (column, row) = (grain.at().x + tray_radius, grain.at().y + tray_radius)
+    letters[4 * i] = u8(zero + column / 64 * 6 + Int(grain.color))
+    letters[4 * i + 1] = u8(zero + column % 64)
+    letters[4 * i + 2] = u8(zero + row / 64)
+    letters[4 * i + 3] = u8(zero + row % 64)
   }
 
-  bytes
+  letters
 }
 
-fn unpack(bytes: [u8]) -> List<Grain>? {
-  if bytes.size % 3 != 0 { return none }
+fn grains_in(letters: [u8]) -> List<Grain>? {
+  if letters.size % 4 != 0 { return none }
   var grains = List<Grain>()
-  for i in 0..bytes.size / 3 {
-    grains.push(try grain_of(bytes[3 * i], bytes[3 * i + 1], bytes[3 * i + 2]))
-  }
-
+  for i in 0..letters.size / 4 { grains.push(try grain_in(letters, i)) }
   grains
 }
 
-// Each coordinate takes ten bits. The third byte has the top two of each, and the color.
-fn bytes_of(grain: Grain) -> (u8, u8, u8) {
-  (x, y) = (grain.at().x + 512, grain.at().y + 512)
-  (u8(x % 256), u8(y % 256), u8(x / 256 + y / 256 * 4 + Int(grain.color) * 16))
-}
-
-fn grain_of(low_x: u8, low_y: u8, rest: u8) -> Grain? {
-  at = Spot { x: Int(rest) % 4 * 256 + low_x - 512, y: Int(rest) / 4 % 4 * 256 + low_y - 512 }
-  if at.is_on_tray() { Grain(try Color.all.get(rest / 16), at) } else { none }
+fn grain_in(letters: [u8], i: Int) -> Grain? {
+  first = Int(letters[4 * i]) - zero
+  column = first / 6 * 64 + letters[4 * i + 1] - zero
+  row = (Int(letters[4 * i + 2]) - zero) * 64 + letters[4 * i + 3] - zero
+  at = Spot { x: try Coordinate.of(column - tray_radius), y: try Coordinate.of(row - tray_radius) }
+  if at.is_on_tray() { Grain(try Color.all.get(first % 6), at) } else { none }
 }

@@ -79,9 +79,9 @@ fn sample() -> Text {
 
 // Browsers have sweeps in this form, so it mustn't change.
 expect sample().lines() == [
-  "1320078652",
+  "2235942701",
   `{"number":7,"brushing":{"tab":"a","at_ms":5},"progress":{"step":195,"strokes":1,"turn":102,"calm_moments":3}}`,
-  "jAAIAXNe",
+  "005dSe;W",
 ]
 
 test "grains of every color come back from all over the tray, and from its rim" {
@@ -102,8 +102,8 @@ test "a text that's cut short anywhere, or has any one letter changed, is refuse
 }
 
 test "a grain that's off the tray, of no color or incomplete is refused, whatever the checksum" {
-  expect unpack([0, 0, 10]) == [Grain(:pale, Spot { x: 0, y: 0 })]
-  expect unpack([0, 0, 0]) is none and unpack([0, 0, 106]) is none and unpack([0, 0, 10, 0]) is none
+  expect grains_in("Nd5d") == [Grain(:pale, Spot { x: 0, y: 0 })]
+  expect ["0000", "ooo0", "/d5d", "Nd5dN"].all(letters => grains_in(letters) is none)
 }
 
 test "a picture takes up only its own sand, at a step of its own path" {

@@ -1,0 +1,83 @@
+// The sweeps that the browser keeps, and this tab's part in saving the one that's on its tray.
+// They're in `:local`, since only that is written before a closing tab has gone.
+import page
+import ./picture { Number, Picture }
+import ./snapshot { Brushing, Head, Snapshot }
+import ./sweep { Progress, Sweep }
+
+// This outlasts a reload, after which it's still the tab whose brush was last down.
+var tab_name = Storage.get(:session, "tab") else page.uuid()
+
+// The right to save, which a tab gets by lowering its brush. It lasts while the saved sweep is
+// still the one that it `found` then, or has written since.
+type Turn { brushing: Brushing, found: Brushing? }
+
+var turn: Turn? = none
+
+// Whether the latest try at saving the sweep that's on the tray failed.
+pub var has_failed = false
+
+// What the page has to say about how its picture was opened, until the next stroke.
+pub type Opening = resumed | unreadable
+
+pub var opening: Opening? = none
+
+fn key_of(number: Number) -> Text { "sweep/{number}" }
+
+fn saved_head(number: Number) -> Head? { snapshot.head_of(try Storage.get(:local, key_of(number))) }
+
+// It's none if the picture has no saved sweep, or one that's damaged or marked as another's.
+pub fn load(number: Number) -> Snapshot? {
+  saved = try snapshot.read(try Storage.get(:local, key_of(number)))
+  if saved.head.number == number { saved } else { none }
+}
+
+pub fn resumed(picture: Picture) -> Sweep? {
+  Snapshot { head, grains } = take try load(picture.number)
+  picture.resume(grains, head.progress)
+}
+
+// A sweep has just been laid on the tray, either resumed or, if that couldn't be done, fresh.
+pub fn begin(number: Number, is_resumed: Bool) {
+  forget_turn()
+  if is_resumed {
+    @opening = :resumed
+    brushing = saved_head(number)?.brushing else return
+    if brushing.tab == @tab_name { @turn = Turn { brushing, found: brushing } }
+  } else if Storage.get(:local, key_of(number)) is not none {
+    remove(number)
+    @opening = :unreadable
+  }
+}
+
+fn forget_turn() { (@turn, @has_failed, @opening) = (none, false, none) }
+
+// The brush has just been down. Returns whether this tab has only now taken the turn.
+pub fn take_turn(number: Number) -> Bool {
+  found = saved_head(number)?.brushing
+  is_new = @turn is none or @turn?.found != found
+  @turn = Turn { brushing: Brushing { tab: @tab_name, at_ms: Clock.now().ms() }, found }
+  @opening = none
+  if is_new { _ = Storage.set(:session, "tab", @tab_name) }
+  is_new
+}
+
+// Saves the sweep as it is now, if it's this tab's turn. Returns whether it can be left unasked.
+// It isn't given the sweep itself, since the page would then copy all the sand at the next moment.
+pub fn save(number: Number, progress: Progress, with_sand: fn(Head) -> Text) -> Bool {
+  if @turn?.found != saved_head(number)?.brushing { @turn = none }
+  if @turn is some(turn) {
+    head = Head { number, brushing: turn.brushing, progress }
+    @has_failed = not Storage.set(:local, key_of(number), with_sand(head))
+    if not @has_failed {
+      @turn = Turn { brushing: head.brushing, found: head.brushing }
+    }
+  }
+
+  not @has_failed
+}
+
+pub fn remove(number: Number) {
+  forget_turn()
+  _ = Storage.set(:local, key_of(number), none)
+}

@@ -1,0 +1,176 @@
+import test_tabs { BrowserTab, css, open_blank_tab, wait }
+import ./player {
+  glide_for, hold_for, is_lowered, make_first_stroke, notices, numbers, open_exactly, pour, score,
+  tap_and_wait,
+}
+import ./snapshot { first_stroke, play, text_of }
+
+with test_tabs
+
+const carrying_on = "Carrying on where you left off."
+const not_saved = "This sweep isn't being saved."
+
+fn stored(tab: BrowserTab, number: Int) -> Text { tab.stored(:local, "sweep/{number}") else "" }
+
+// Whether what's saved for picture 7 is this sweep, grain for grain.
+fn is_saved(tab: BrowserTab, rules: Sweep) -> Bool {
+  saved = snapshot.read(stored(tab, 7)) else return false
+  saved.grains == rules.sand.grains and saved.head.progress == rules.progress()
+}
+
+test "a reload with the brush down asks nothing, and the sweep goes on as if it had been lifted" {
+  set_time_limit(5m)
+  tab = open_exactly("/?picture=7")
+  glide_for(105)
+  tab.key_down("space")
+  glide_for(90)
+  tab.reload()
+  expect tab.browser_messages() == [] and score(tab) == [79624, 1] and not is_lowered(tab)
+  expect is_saved(tab, first_stroke()) and notices(tab) == [carrying_on]
+  tab.key_up("space")
+  glide_for(30)
+  expect score(tab) == [79674, 1]
+
+  glide_for(105)
+  expect notices(tab) == [carrying_on]
+  hold_for(tab, 90)
+  expect notices(tab) == []
+  glide_for(600)
+  expect score(tab) == [76542, 2]
+  expect numbers(tab, ".heap .count") == [4797, 1095, 2412, 952, 2512, 3547]
+
+  var rules = first_stroke()
+  play(edit rules, [(:lifting, 135), (:lowering, 90), (:lifting, 600)])
+  tab.hide()
+  expect is_saved(tab, rules)
+}
+
+type Leaving = hiding | closing | visiting | new_picture | question
+
+test "however a sweep is left, that very moment is saved, and nothing asks" {
+  set_time_limit(5m)
+  tab = make_first_stroke()
+  glide_for(3)
+  match each(Leaving.all) {
+    :hiding => tab.hide()
+    :closing => tab.close()
+    :visiting => tab.visit("/?picture=9")
+    :new_picture => {
+      tab.click("New picture")
+      expect score(tab) == [84781, 0]
+    }
+    :question => tab.click("Pour into the stream")
+  }
+
+  var rules = first_stroke()
+  play(edit rules, [(:lifting, 3)])
+  other = open_blank_tab()
+  expect is_saved(other, rules) and other.browser_messages() == []
+}
+
+test "what's saved is never more than half a second behind a long stroke" {
+  set_time_limit(5m)
+  tab = open_exactly("/?picture=7")
+  wait(1s)
+  expect tab.stored_keys(:local) == []
+  tab.key_down("space")
+  for frame in 1..=25 {
+    glide_for(3)
+    saved = snapshot.read(stored(tab, 7)) else panic("it's saved from its first stroke")
+
+    // Half a second is five of these frames.
+    expect 0 <= 30 + 3 * frame - saved.head.progress.step <= 3 * 5
+  }
+}
+
+test "the next picture is resumed too, and pouring removes only its own sweep" {
+  set_time_limit(5m)
+  make_first_stroke().close()
+  tab = open_exactly("/?picture=6")
+  tap_and_wait(tab)
+  tab.click("New picture")
+  expect score(tab) == [79624, 1] and notices(tab) == [carrying_on]
+  expect tab.stored(:local, "bests") is none
+
+  wait(1s)
+  pour(tab)
+  wait(1s)
+  tab.reload()
+  expect score(tab) == [82705, 0] and notices(tab) == [] and stored(tab, 6) != ""
+  expect tab.has_text(css(".caption"), "Your best is 79,674 strays in 1 stroke.")
+}
+
+test "with storage full, the page says so and asks, until a save works" {
+  set_time_limit(5m)
+  tab = open_exactly("/?picture=8")
+  tap_and_wait(tab)
+  tab.visit("/?picture=7")
+  other = stored(tab, 8)
+  tab.set_storage_full(true)
+  glide_for(105)
+  expect notices(tab) == []
+  hold_for(tab, 90)
+  expect notices(tab) == [not_saved] and stored(tab, 8) == other
+  tab.click("New picture")
+  tab.click("Keep sweeping")
+
+  is_room_made = each(false, true)
+  if is_room_made {
+    glide_for(3)
+    tab.set_storage_full(false)
+    tap_and_wait(tab)
+    expect notices(tab) == []
+  }
+
+  tab.reload()
+  expect tab.browser_messages().size == Int(not is_room_made)
+  expect score(tab)[1] == if is_room_made { 2 } else { 0 }
+}
+
+test "if only the last save fails, leaving still asks, and the save before is kept" {
+  set_time_limit(5m)
+  tab = make_first_stroke()
+  tab.hide()
+  tab.show()
+  tab.set_storage_full(true)
+  hold_for(tab, 3)
+  if each(false, true) {
+    tab.click("New picture")
+    tab.click("Leave it")
+    expect notices(tab) == []
+  } else {
+    tab.reload()
+    expect tab.browser_messages() == ["Leave site?"]
+  }
+
+  expect is_saved(tab, first_stroke())
+}
+
+type Damage = cut_in_half | swapped | swapped_and_renamed | emptied
+
+test "a sweep that's damaged or another picture's is dropped, and nothing else is" {
+  set_time_limit(5m)
+  var eighth = Picture(8).sweep()
+  eighth.advance(:lowering)
+  whole = text_of(7, first_stroke())
+  damaged: Text = match each(Damage.all) {
+    :cut_in_half => whole[..whole.size / 2]
+    :swapped => text_of(8, eighth)
+    :swapped_and_renamed => text_of(7, eighth)
+    :emptied => ""
+  }
+
+  bests = `{"by_picture":[[7,{"strays":5,"strokes":60}]]}`
+  tab = open_blank_tab()
+  tab.set_frame_rate(10)
+  tab.store(:local, "sweep/7", damaged)
+  tab.store(:local, "sweep/8", text_of(8, eighth))
+  tab.store(:local, "bests", bests)
+  tab.visit("/?picture=7")
+  expect score(tab) == [82705, 0] and notices(tab) == ["The saved sweep couldn't be read."]
+  expect tab.stored_keys(:local) == ["bests", "sweep/8"] and tab.stored(:local, "bests") == bests
+  expect tab.has_text(css(".caption"), "Your best is 5 strays in 60 strokes.")
+
+  tab.click("New picture")
+  expect score(tab) == [eighth.tally.strays, 1] and notices(tab) == [carrying_on]
+}

@@ -24,11 +24,21 @@ pub var opening: Opening? = none
 
 fn key_of(number: Number) -> Text { "sweep/{number}" }
 
+// While the sand rests, the brush's place is saved apart from it. Otherwise an idle tab would keep
+// writing all its sand, and might do so just as another tab saved or poured.
+fn glide_key_of(number: Number) -> Text { "glide/{number}" }
+
 fn saved_head(number: Number) -> Head? { snapshot.head_of(try Storage.get(:local, key_of(number))) }
+
+fn read(key: Str) -> Snapshot? { snapshot.read(try Storage.get(:local, key)) }
 
 // It's none if the picture has no saved sweep, or one that's damaged or marked as another's.
 pub fn load(number: Number) -> Snapshot? {
-  saved = try snapshot.read(try Storage.get(:local, key_of(number)))
+  var saved = try read(key_of(number))
+  if read(glide_key_of(number)) is some(glide) and glide.head.is_glide_of(saved.head) {
+    saved.head = glide.head
+  }
+
   if saved.head.number == number { saved } else { none }
 }
 
@@ -65,10 +75,12 @@ pub fn take_turn(number: Number) -> Bool {
 // Saves the sweep as it is now, if it's this tab's turn. Returns whether it can be left unasked.
 // It isn't given the sweep itself, since the page would then copy all the sand at the next moment.
 pub fn save(number: Number, progress: Progress, with_sand: fn(Head) -> Text) -> Bool {
-  if @turn?.found != saved_head(number)?.brushing { @turn = none }
+  found = saved_head(number)
+  if @turn?.found != found?.brushing { @turn = none }
   if @turn is some(turn) {
     head = Head { number, brushing: turn.brushing, progress }
-    @has_failed = not Storage.set(:local, key_of(number), with_sand(head))
+    has_glided = found is some(before) and head.is_glide_of(before) and store_glide(head, before)
+    @has_failed = not (has_glided or store_whole(number, with_sand(head)))
     if not @has_failed {
       @turn = Turn { brushing: head.brushing, found: head.brushing }
     }
@@ -79,5 +91,17 @@ pub fn save(number: Number, progress: Progress, with_sand: fn(Head) -> Text) -> 
 
 pub fn remove(number: Number) {
   forget_turn()
-  _ = Storage.set(:local, key_of(number), none)
+  _ = store_whole(number, none)
+}
+
+fn store_whole(number: Number, text: Str?) -> Bool {
+  is_stored = Storage.set(:local, key_of(number), text)
+  if is_stored { _ = Storage.set(:local, glide_key_of(number), none) }
+  is_stored
+}
+
+// If the brush is where the whole sweep has it, this needs no room, so it works in a full store.
+fn store_glide(head: Head, whole: Head) -> Bool {
+  text: Text? = if head == whole { none } else { snapshot.write(head, []) }
+  Storage.set(:local, glide_key_of(head.number), text)
 }

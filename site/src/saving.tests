@@ -15,7 +15,8 @@ fn stored(tab: BrowserTab, number: Int) -> Text { tab.stored(:local, "sweep/{num
 // Whether what's saved for picture 7 is this sweep, grain for grain.
 fn is_saved(tab: BrowserTab, rules: Sweep) -> Bool {
   saved = snapshot.read(stored(tab, 7)) else return false
-  saved.grains == rules.sand.grains and saved.head.progress == rules.progress()
+  glide = snapshot.read(tab.stored(:local, "glide/7") else "")
+  saved.grains == rules.sand.grains and (glide else saved).head.progress == rules.progress()
 }
 
 test "a reload with the brush down asks nothing, and the sweep goes on as if it had been lifted" {
@@ -173,4 +174,98 @@ test "a sweep that's damaged or another picture's is dropped, and nothing else i
 
   tab.click("New picture")
   expect score(tab) == [eighth.tally.strays, 1] and notices(tab) == [carrying_on]
+}
+
+// Picture 7 with a tap on it, which has come to rest.
+fn tapped() -> Sweep {
+  var rules = Picture(7).sweep()
+  play(edit rules, [(:lowering, 1), (:lifting, 89)])
+  rules
+}
+
+test "while the sand rests only the brush's place is written, and reloads go on from there" {
+  set_time_limit(5m)
+  tab = open_exactly("/?picture=7")
+  tab.press("space")
+  glide_for(90)
+  var rules = tapped()
+  sand = stored(tab, 7)
+  for _ in 0..2 {
+    glide_for(33)
+    play(edit rules, [(:lifting, 33)])
+    tab.reload()
+    expect is_saved(tab, rules) and stored(tab, 7) == sand
+  }
+
+  hold_for(tab, 3)
+  play(edit rules, [(:lowering, 3)])
+  tab.hide()
+  expect is_saved(tab, rules) and tab.stored_keys(:local) == ["sweep/7"]
+}
+
+test "a tab that's merely open writes nothing, however it's left" {
+  set_time_limit(5m)
+  make_first_stroke().close()
+  tab = open_exactly("/?picture=7")
+  before = stored(tab, 7)
+  wait(1s)
+  tab.hide()
+  tab.show()
+  tab.reload()
+  wait(1s)
+  tab.click("New picture")
+  expect stored(tab, 7) == before and tab.stored_keys(:local) == ["sweep/7"]
+  expect tab.browser_messages() == []
+}
+
+test "a tab that's left open doesn't undo another's stroke, or bring back what it poured" {
+  set_time_limit(5m)
+  first = make_first_stroke()
+  glide_for(60)
+  second = open_exactly("/?picture=7")
+  expect score(second) == [79674, 1]
+  is_poured = each(false, true)
+  if is_poured { pour(second) } else { second.press("space") }
+  wait(1s)
+  expect score(first) == [79674, 1] and notices(first) == []
+  first.hide()
+  first.close()
+
+  third = open_exactly("/?picture=7")
+  expect if is_poured { score(third) == [82705, 0] } else { score(third)[1] == 2 }
+  expect third.browser_messages() == []
+}
+
+test "of two brushes that are down together, the one that's lifted last is saved" {
+  set_time_limit(5m)
+  (first, second) = (open_exactly("/?picture=7"), open_exactly("/?picture=7"))
+  tap_and_wait(second)
+  first.key_down("space")
+  second.key_down("space")
+  glide_for(6)
+  (early, late) = if each(true, false) { (first, second) } else { (second, first) }
+  early.key_up("space")
+  glide_for(3)
+  late.key_up("space")
+  glide_for(3)
+  late.hide()
+  wait(1s)
+  early.close()
+  expect score(open_exactly("/?picture=7")) == score(late)
+}
+
+test "a tab whose save failed doesn't try again over another tab's later work" {
+  set_time_limit(5m)
+  first = open_exactly("/?picture=7")
+  tap_and_wait(first)
+  second = open_exactly("/?picture=7")
+  first.set_storage_full(true)
+  tap_and_wait(first)
+  pour(second)
+  first.set_storage_full(false)
+  wait(1s)
+  expect stored(first, 7) == "" and notices(first) == [not_saved]
+
+  tap_and_wait(first)
+  expect notices(first) == [] and score(open_exactly("/?picture=7"))[1] == 3
 }

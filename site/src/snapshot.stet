@@ -19,6 +19,11 @@ Head is Json { is_saved = true }
 
 pub data Snapshot { head: Head, grains: List<Grain> }
 
+// Whether this is the same sweep as another, with at most the brush in another place.
+pub fn Head.is_glide_of(self, other: Head) -> Bool {
+  self == Head { ..other, progress: Progress { ..other.progress, step: @progress.step } }
+}
+
 pub fn write(head: Head, grains: [Grain]) -> Text {
   (line, letters) = (json.encode(head), spell(grains))
   "{checksum(line, letters)}\n{line}\n{letters.utf8() else panic("the letters are ASCII")}"

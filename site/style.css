@@ -65,6 +65,11 @@ h1 { font-size: 1.9rem; font-weight: 400; line-height: 1.1; letter-spacing: -0.0
 .choices { display: flex; flex-wrap: wrap; gap: 0.5rem }
 .choices > :first-child { flex: 1 }
 .choices button { min-height: 2.6rem }
+
+/* This row is always there, so the brush's button doesn't move as "Start over" appears. */
+.choices.minor { min-height: 2.6rem; margin-top: -0.7rem }
+.choices.minor > * { flex: none }
+
 .panel footer { display: flex; gap: 1rem; align-items: center; justify-content: space-between; margin-top: -0.6rem }
 .panel footer button { flex: none; color: var(--faint-ink); background: none }
 h1:focus { outline: none }

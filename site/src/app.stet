@@ -33,9 +33,10 @@ claim never uses holds.lift_brush except [session.ask, session.lay]
 // There's no time limit. Only the player's buttons can replace a sweep or offer to end it.
 claim never uses Sweep.new except [session.opening_game, session.lay]
 claim never uses Sweep.resumed except [session.opening_game, session.lay]
-claim never uses session.lay except [session.offer_picture]
+claim never uses session.lay except [session.offer_picture, session.offer_to_start_over]
 claim never uses session.offer_picture except [SweepingChoices, PouredChoices, session.is_asking]
 claim never uses session.offer_to_pour except [SweepingChoices, session.is_asking]
+claim never uses session.offer_to_start_over except [SweepingChoices, session.is_asking]
 claim never uses Pouring.new except [session.offer_to_pour]
 claim never uses Bests.record except [session.offer_to_pour]
 
@@ -58,6 +59,7 @@ claim before session.lay(_) {
 }
 
 live strays = session.game.tally.strays
+live is_begun = session.game.strokes > 0
 
 view Page() {
   <main
@@ -115,6 +117,11 @@ view SweepingChoices() {
     <button class="ghost" on.click={session.offer_picture(session.picture.next())}>
       "New picture"
     </button>
+  </div>
+  <div class="choices minor">
+    if @is_begun {
+      <button class="ghost" on.click={session.offer_to_start_over()}>"Start over"</button>
+    }
   </div>
 }
 

@@ -151,7 +151,8 @@ test "random steps don't break the page" {
 
 test "a question is answered by the first new press, and never by a key that was already down" {
   set_time_limit(5m)
-  (choice, held) = (each("Pour into the stream", "New picture"), each("space", "enter", "right"))
+  (choice, held) =
+    (each("Pour into the stream", "New picture", "Start over"), each("space", "enter", "right"))
   tab = open_unsaved(1)
   tab.key_down("space")
   wait(100ms)

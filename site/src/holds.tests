@@ -171,7 +171,7 @@ test "a tap that hasn't acted when a question opens is dropped" {
   tap(tab, :space)
   wait(100ms)
   tap(tab, :space)
-  tab.click(each("Pour into the stream", "New picture"))
+  tab.click(each("Pour into the stream", "New picture", "Start over"))
   tab.click("Keep sweeping")
   wait(1s)
   expect strokes(tab) == 1

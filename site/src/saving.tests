@@ -269,3 +269,43 @@ test "a tab whose save failed doesn't try again over another tab's later work" {
   tap_and_wait(first)
   expect notices(first) == [] and score(open_exactly("/?picture=7"))[1] == 3
 }
+
+test "starting over asks, and then removes the saved sweep and leaves the best alone" {
+  set_time_limit(5m)
+  tab = make_first_stroke()
+  glide_for(60)
+  pour(tab)
+  best = tab.stored(:local, "bests")
+  tab.click("Sweep it again")
+  expect score(tab) == [82705, 0] and not tab.is_visible("Start over")
+  tap_and_wait(tab)
+  tab.click("Start over")
+  expect tab.is_visible("Start this picture over?")
+  tab.click("Keep sweeping")
+  tab.reload()
+  expect score(tab)[1] == 1 and notices(tab) == [carrying_on]
+
+  other = open_exactly("/?picture=7")
+  other.click("Start over")
+  other.click("Start again")
+  expect score(other) == [82705, 0] and notices(other) == [] and not other.is_visible("Start over")
+
+  // The first tab still has the sweep, and its brush was the last down.
+  wait(1s)
+  tab.reload()
+  expect score(tab) == [82705, 0] and tab.browser_messages() == []
+  expect tab.stored_keys(:local) == ["bests"] and tab.stored(:local, "bests") == best
+}
+
+test "nothing moves under the player's finger as a sweep is begun, or can't be saved" {
+  set_time_limit(120s)
+  tab = open_exactly("/?picture=7")
+  (width, height) = each((280, 600), (1280, 900))
+  tab.resize(width, height)
+  tab.set_storage_full(true)
+  before = tab.bounding_boxes(css(".tray, .controls, .panel footer"))
+  tab.press("space")
+  glide_for(3)
+  expect tab.is_visible("Start over") and notices(tab) == [not_saved]
+  expect tab.bounding_boxes(css(".tray, .controls, .panel footer")) == before
+}

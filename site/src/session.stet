@@ -88,11 +88,21 @@ fn lay(next: Picture) {
   saving.begin(@picture.number, @game.strokes > 0)
 }
 
+const unpoured = "The sand that you've gathered won't be poured."
+
 pub action offer_picture(next: Picture) {
   skip if running
 
-  detail = "The sand that you've gathered won't be poured."
-  if save() or await ask("Leave this picture?", detail, "Leave it") { lay(next) }
+  if save() or await ask("Leave this picture?", unpoured, "Leave it") { lay(next) }
+}
+
+pub action offer_to_start_over() {
+  skip if running
+
+  if await ask("Start this picture over?", unpoured, "Start again") {
+    saving.remove(@picture.number)
+    lay(@picture)
+  }
 }
 
 pub action offer_to_pour() {
@@ -128,7 +138,9 @@ fn end_sweeping() {
   @bests.change(it => it.record(number, score))
 }
 
-fn is_asking() -> Bool { offer_to_pour.running or offer_picture.running }
+fn is_asking() -> Bool {
+  offer_to_pour.running or offer_picture.running or offer_to_start_over.running
+}
 
 // Everything waits while a question is open, so that the figures in it stay true.
 task pass_time {

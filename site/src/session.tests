@@ -120,7 +120,7 @@ test "a question waits as long for its answer, and holds the brush still" {
   tab = open_unsaved(1)
   tab.key_down("space")
   wait(200ms)
-  tab.click(each("Pour into the stream", "New picture"))
+  tab.click(each("Pour into the stream", "New picture", "Start over"))
   before = (standing(tab), advice(tab))
   wait(2500ms)
   expect advice(tab) == before.1

@@ -66,13 +66,15 @@ h1 { font-size: 1.9rem; font-weight: 400; line-height: 1.1; letter-spacing: -0.0
 .choices > :first-child { flex: 1 }
 .choices button { min-height: 2.6rem }
 
-/* This row is always there, so the brush's button doesn't move as "Start over" appears. */
-.choices.minor { min-height: 2.6rem; margin-top: -0.7rem }
+/* "Start over" has its room in this row, so the brush's button doesn't move as it appears. */
+.choices.minor { margin-top: -0.7rem }
 .choices.minor > * { flex: none }
 
 .panel footer { display: flex; gap: 1rem; align-items: center; justify-content: space-between; margin-top: -0.6rem }
 .panel footer button { flex: none; color: var(--faint-ink); background: none }
 h1:focus { outline: none }
+
+dialog.pictures { width: 42rem; max-width: calc(100vw - 1rem); padding: clamp(0.75rem, 4vw, 1.5rem); color: var(--ink) }
 
 @media (hover: none) {
   .controls kbd { display: none }

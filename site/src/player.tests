@@ -48,6 +48,8 @@ pub fn tap_and_wait(tab: BrowserTab) {
 
 pub fn score(tab: BrowserTab) -> List<Int> { numbers(tab, ".strays, .strokes") }
 
+pub fn entries(tab: BrowserTab, part: Str) -> List<Text> { tab.texts(css(".{part} li")) }
+
 pub fn notices(tab: BrowserTab) -> List<Text> { tab.texts(css(".notices p")) }
 
 pub fn is_lowered(tab: BrowserTab) -> Bool {

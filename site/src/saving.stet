@@ -1,9 +1,12 @@
 // The sweeps that the browser keeps, and this tab's part in saving the one that's on its tray.
 // They're in `:local`, since only that is written before a closing tab has gone.
 import page
+import ./listing { Begun }
 import ./picture { Number, Picture }
+import ./scores { Score }
 import ./snapshot { Brushing, Head, Snapshot }
 import ./sweep { Progress, Sweep }
+import ./tally { Tally }
 
 // This outlasts a reload, after which it's still the tab whose brush was last down.
 var tab_name = Storage.get(:session, "tab") else page.uuid()
@@ -13,6 +16,9 @@ var tab_name = Storage.get(:session, "tab") else page.uuid()
 type Turn { brushing: Brushing, found: Brushing? }
 
 var turn: Turn? = none
+
+// The time of the latest brushing. It never goes back, even if the device's clock does.
+var latest_ms = 0
 
 // Whether the latest try at saving the sweep that's on the tray failed.
 pub var has_failed = false
@@ -42,6 +48,21 @@ pub fn load(number: Number) -> Snapshot? {
   if saved.head.number == number { saved } else { none }
 }
 
+fn saved_numbers() -> List<Number> {
+  Storage.keys(:local).filter_map(key => {
+    number = try Number.of(try (try key.strip_prefix("sweep/")).to_int())
+    if key == key_of(number) { number } else { none }
+  })
+}
+
+pub fn under_way() -> List<Begun> {
+  listing.last_brushed_first(saved_numbers().filter_map(number => {
+    saved = try load(number)
+    score = Score { strays: Tally(saved.grains).strays, strokes: try Size.of(saved.head.progress.strokes) }
+    Begun { number, score, brushed_at_ms: saved.head.brushing.at_ms }
+  }))
+}
+
 pub fn resumed(picture: Picture) -> Sweep? {
   Snapshot { head, grains } = take try load(picture.number)
   picture.resume(grains, head.progress)
@@ -50,6 +71,7 @@ pub fn resumed(picture: Picture) -> Sweep? {
 // A sweep has just been laid on the tray, either resumed or, if that couldn't be done, fresh.
 pub fn begin(number: Number, is_resumed: Bool) {
   forget_turn()
+  @latest_ms = saved_numbers().filter_map(other => saved_head(other)?.brushing.at_ms).max() else 0
   if is_resumed {
     @opening = :resumed
     brushing = saved_head(number)?.brushing else return
@@ -66,7 +88,8 @@ fn forget_turn() { (@turn, @has_failed, @opening) = (none, false, none) }
 pub fn take_turn(number: Number) -> Bool {
   found = saved_head(number)?.brushing
   is_new = @turn is none or @turn?.found != found
-  @turn = Turn { brushing: Brushing { tab: @tab_name, at_ms: Clock.now().ms() }, found }
+  @latest_ms = max(Clock.now().ms(), @latest_ms + 1)
+  @turn = Turn { brushing: Brushing { tab: @tab_name, at_ms: @latest_ms }, found }
   @opening = none
   if is_new { _ = Storage.set(:session, "tab", @tab_name) }
   is_new

@@ -22,7 +22,7 @@ const most_moments_in_a_frame = 3.0
 
 const ms_between_saves = 500.0
 
-pub var picture = Picture(asked_number() else random_number())
+pub var picture = Picture(asked_number() else saving.under_way().first()?.number else random_number())
 pub var game = opening_game()
 
 // How many times a picture has been laid on the tray.
@@ -30,6 +30,9 @@ pub var layings = 0
 
 // Once the heap is being poured, the sweeping is over.
 pub var pouring: Pouring? = none
+
+// Whether "My pictures" is open, which counts as a question.
+pub var is_listing = false
 
 // The stream has the heap that the player gathered, for as long as it runs.
 tested claim if @pouring is some(poured) {
@@ -42,7 +45,8 @@ tested claim if @pouring is some(poured) {
 pub var part_moment = 0.0
 
 live bests = storage.slot("bests", Bests {})
-pub live best = @bests.value.by_picture.get(@picture.number)
+pub live all_bests = @bests.value
+pub live best = @all_bests.by_picture.get(@picture.number)
 
 // This is only for the page's first moment. Any later game comes from `lay`.
 fn opening_game() -> Sweep {
@@ -129,6 +133,26 @@ fn ask(question: Str, detail: Str, accept: Str) -> Bool {
   is_yes
 }
 
+pub fn open_list() {
+  holds.lift_brush()
+  _ = save()
+  @is_listing = true
+}
+
+pub fn close_list() {
+  holds.drop_tap()
+  @is_listing = false
+}
+
+pub fn choose_picture(number: Number) {
+  close_list()
+
+  // An untouched picture gives way to a sweep of it that another tab has saved meanwhile.
+  is_on_tray = number == @picture.number and @pouring is none
+  if is_on_tray and (@game.strokes > 0 or saving.load(number) is none) { return }
+  offer_picture(Picture(number))
+}
+
 fn end_sweeping() {
   @pouring = Pouring(@game.sand.grains)
   (number, score) = (@picture.number, Score { strays: @game.tally.strays, strokes: @game.strokes })
@@ -139,7 +163,7 @@ fn end_sweeping() {
 }
 
 fn is_asking() -> Bool {
-  offer_to_pour.running or offer_picture.running or offer_to_start_over.running
+  @is_listing or offer_to_pour.running or offer_picture.running or offer_to_start_over.running
 }
 
 // Everything waits while a question is open, so that the figures in it stay true.

@@ -28,14 +28,28 @@ claim never uses session.glide except [session.pass_time]
 
 // Only a moment can use up a tap, and only a question or a new picture can drop one.
 claim never uses holds.take_hand except [session.glide]
-claim never uses holds.drop_tap except [holds.take_hand, holds.lift_brush, session.ask, session.close_list]
+
+claim never uses holds.drop_tap except [
+  holds.take_hand,
+  holds.lift_brush,
+  session.ask,
+  session.close_list,
+]
+
 claim never uses holds.lift_brush except [session.ask, session.open_list, session.lay]
 
 // There's no time limit. Only the player's buttons can replace a sweep or offer to end it.
 claim never uses Sweep.new except [session.opening_game, session.lay]
 claim never uses Sweep.resumed except [session.opening_game, session.lay]
 claim never uses session.lay except [session.offer_picture, session.offer_to_start_over]
-claim never uses session.offer_picture except [SweepingChoices, PouredChoices, session.choose_picture, session.is_asking]
+
+claim never uses session.offer_picture except [
+  SweepingChoices,
+  PouredChoices,
+  session.choose_picture,
+  session.is_asking,
+]
+
 claim never uses session.choose_picture except [listing_view.Entry, listing_view.NumberField]
 claim never uses session.offer_to_pour except [SweepingChoices, session.is_asking]
 claim never uses session.offer_to_start_over except [SweepingChoices, session.is_asking]

@@ -1,14 +1,34 @@
 // "My pictures": the sweeps that are under way, and the pictures that have been poured.
+import browser
 import widgets/dialog
 import ./listing
-import ./picture { Number }
+import ./pens
+import ./picture { Number, Picture }
 import ./saving
 import ./scores { Score }
 import ./session
+import ./thumbnail_pixels { spots_in_a_pixel, width }
+
+type Image = sand_as_it_lies | whole_pattern
 
 pub view MyPictures() {
   var begun = saving.under_way()
   live poured = listing.poured_by_number(session.all_bests)
+
+  // One image is painted in each frame, so a long list opens at once.
+  action paint(canvas: HTMLCanvasElement, number: Number, image: Image) {
+    queue if running
+
+    _ = await Window.next_frame()
+    pen = canvas.get_context("2d") else return
+    picture = Picture(number)
+    grains = match image {
+      :sand_as_it_lies => saving.load(number)?.grains else return
+      :whole_pattern => picture.sketch(spots_in_a_pixel)
+    }
+
+    pens.put_pixels(pen, thumbnail_pixels.paint(grains, picture.palette), width)
+  }
 
   <dialog.Dialog class="pictures" aria-label="My pictures" on.close={session.close_list()}>
     <header>
@@ -21,7 +41,9 @@ pub view MyPictures() {
       <h3>"Under way"</h3>
       <ul class="under-way">
         for sweep in @begun {
-          <Entry number={sweep.number} detail="{strays(sweep.score)}, {strokes(sweep.score)}"/>
+          <Entry number={sweep.number} detail="{strays(sweep.score)}, {strokes(sweep.score)}">
+            <Thumbnail on.mount={paint(element, sweep.number, :sand_as_it_lies)}/>
+          </Entry>
         }
       </ul>
     }
@@ -29,10 +51,9 @@ pub view MyPictures() {
       <h3>"Poured"</h3>
       <ul class="poured">
         for entry in @poured {
-          <Entry
-            number={entry.number}
-            detail="Best: {strays(entry.best)} in {strokes(entry.best)}"
-          />
+          <Entry number={entry.number} detail="Best: {strays(entry.best)} in {strokes(entry.best)}">
+            <Thumbnail on.mount={paint(element, entry.number, :whole_pattern)}/>
+          </Entry>
         }
       </ul>
     }
@@ -42,10 +63,13 @@ pub view MyPictures() {
 fn strays(score: Score) -> Text { score.strays.with_noun("stray", "strays") }
 fn strokes(score: Score) -> Text { score.strokes.with_noun("stroke", "strokes") }
 
+view Thumbnail(...canvas) {<canvas ... width={width} height={width} aria-hidden="true"></canvas>}
+
 // The claims in app.stet let this view and `NumberField` off, so they have no tasks of their own.
-view Entry(number: Number, detail: Str) {
+view Entry(number: Number, detail: Str, children: view()) {
   <li>
     <button type="button" class="plain" on.click={session.choose_picture(number)}>
+      children()
       <span><strong>"Picture {number}"</strong>" "<small>{detail}</small></span>
     </button>
   </li>

@@ -1,12 +1,14 @@
 import json
-import test_tabs { BrowserTab, css, open_blank_tab, wait }
+import test_tabs { BrowserTab, TestColor, css, open_blank_tab, wait }
+import ./palettes
 import ./picture { Picture }
 import ./player {
   advice, entries, glide_for, is_lowered, make_first_stroke, notices, open_exactly, pour, score,
   tap_and_wait,
 }
 import ./scores { Bests }
-import ./snapshot { text_of }
+import ./snapshot { first_stroke, text_of }
+import ./tray { Spot }
 
 with test_tabs
 
@@ -203,4 +205,32 @@ test "a list of 300 fits a window of 280 pixels, and works by touch" {
 
   tab.tap(entry("poured", 99999))
   expect tab.address() == "/?picture=99999"
+}
+
+// An entry's image at a spot of the tray. The image is 768 spots across, in 64 pixels.
+fn image_at(tab: BrowserTab, row: Str, spot: Spot) -> TestColor {
+  tab.color_at(css("{row} canvas"), F64(spot.x + 384) / 12.0, F64(spot.y + 384) / 12.0)
+}
+
+test "a sweep's image has its stroke, and a poured picture's has its own whole pattern" {
+  set_time_limit(5m)
+  rules = first_stroke()
+  tab = open_exactly("/?picture=1")
+  tab.store(:local, "sweep/7", text_of(7, rules))
+  store_bests(tab, List.filled_by(300, i => 7 + i))
+  tab.click("My pictures")
+  wait(31s)
+  swept = rules.path.poses[140].at
+  expect image_at(tab, ".under-way", swept).a == 0
+  expect image_at(tab, ".under-way", Spot { x: -swept.x, y: -swept.y }).a == 255
+  expect image_at(tab, ".poured li:first-child", swept).a == 255
+
+  for (row, number) in [("first-child", 7), ("last-child", 306)] {
+    picture = Picture(Number(number))
+    for grain in picture.sketch(spots_in_a_pixel).chunks(1500).map(chunk => chunk[0]) {
+      color = image_at(tab, ".poured li:{row}", grain.at())
+      expect color.r * 65536 + color.g * 256 + color.b
+        == palettes.pigment(picture.palette, grain.color).rgb
+    }
+  }
 }

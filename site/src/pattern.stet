@@ -23,6 +23,22 @@ pub fn lay(edit rng: Rng) -> List<Grain> {
   grains
 }
 
+// The same pattern as `lay` gives, in far fewer grains, which lie in rows this far apart.
+pub fn sketch(edit rng: Rng, spacing: Int) -> List<Grain> {
+  require spacing > 0
+
+  bands = invent_bands(edit rng)
+  var grains = List<Grain>()
+  for y in spacing / 2 - tray.tray_radius..tray.tray_radius by spacing {
+    for x in spacing / 2 - tray.tray_radius..tray.tray_radius by spacing {
+      at = Spot { x, y }
+      if color_at(bands, at) is some(color) { grains.push(Grain(color, at)) }
+    }
+  }
+
+  grains
+}
+
 // One spot from each square of two by two, so that the sand is level but doesn't lie in rows. They
 // are shuffled because later grains are drawn on top, and a heap should show a fair sample.
 fn scattered_spots(edit rng: Rng) -> List<Spot> {

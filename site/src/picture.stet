@@ -25,6 +25,11 @@ pub fn Picture.grains(self) -> List<Grain> {
   pattern.lay(edit rng)
 }
 
+pub fn Picture.sketch(self, spacing: Int) -> List<Grain> {
+  var rng = random.new(@number)
+  pattern.sketch(edit rng, spacing)
+}
+
 pub fn Picture.sweep(self) -> Sweep {
   claim result.sand.grains == @grains() and identical(result.path, @route.path())
 

@@ -58,7 +58,11 @@ fn saved_numbers() -> List<Number> {
 pub fn under_way() -> List<Begun> {
   listing.last_brushed_first(saved_numbers().filter_map(number => {
     saved = try load(number)
-    score = Score { strays: Tally(saved.grains).strays, strokes: try Size.of(saved.head.progress.strokes) }
+    score = Score {
+      strays: Tally(saved.grains).strays,
+      strokes: try Size.of(saved.head.progress.strokes),
+    }
+
     Begun { number, score, brushed_at_ms: saved.head.brushing.at_ms }
   }))
 }

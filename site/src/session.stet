@@ -22,7 +22,9 @@ const most_moments_in_a_frame = 3.0
 
 const ms_between_saves = 500.0
 
-pub var picture = Picture(asked_number() else saving.under_way().first()?.number else random_number())
+pub var picture =
+  Picture(asked_number() else saving.under_way().first()?.number else random_number())
+
 pub var game = opening_game()
 
 // How many times a picture has been laid on the tray.

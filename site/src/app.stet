@@ -105,7 +105,9 @@ view Sweeping() {
     <p>
       "Gather it all inside the ring. Hold the brush down along the "
       <em>"gold arrows"</em>
-      ", and let go where they end. Outward strokes scatter, and a full brush spills. "
+      ", and let go at the "
+      <em>"gold bar"</em>
+      ". Outward strokes scatter, and a full brush spills. "
       "Take as long as you like."
     </p>
   </header>

@@ -4,6 +4,8 @@ import browser
 import math { tau }
 import ./brush { Pose, half_width }
 import ./luck { Luck }
+import ./marks { mark_at }
+import ./path { Path }
 import ./pens { outline }
 import ./sweep { Sweep }
 import ./tray { Spot }
@@ -17,12 +19,20 @@ const circle_radius = 14
 const steps_shown = 260
 const steps_between_marks = 7
 
-pub fn draw_ring(pen: CanvasRenderingContext2D) {
+// `boldness` is how much a small tray enlarges its marks. The ring's line thins again as the
+// picture goes, so that it doesn't hide the last strays.
+pub fn draw_ring(pen: CanvasRenderingContext2D, game: Sweep, boldness: F64) {
+  extra = (boldness - 1.0) * share_astray(game)
   pen.begin_path()
   pen.arc(0, 0, tray.ring_radius + 1, 0, tau)
-  outline(pen, "rgb({shadow} / 0.75)", 7.0)
-  outline(pen, "rgb({gold})", 2.0)
+  outline(pen, casing(0.75, boldness), 7.0 + 13.0 * extra)
+  outline(pen, "rgb({gold})", 2.0 + 5.5 * extra)
 }
+
+fn share_astray(game: Sweep) -> F64 { F64(game.tally.strays) / F64(game.sand.grains.size) }
+
+// The dark edge round a gold line, which is more solid on a small tray.
+fn casing(opacity: F64, boldness: F64) -> Text { "rgb({shadow} / {min(opacity * boldness, 0.95)})" }
 
 pub fn circle_strays(pen: CanvasRenderingContext2D, strays: [Spot]) {
   for stray in circle_centers(strays) {
@@ -57,24 +67,40 @@ fn is_in_circle(spot: Spot, center: Spot) -> Bool {
   x * x + y * y < circle_radius * circle_radius
 }
 
-// Gold arrows mark the inward strokes, and small gray dots the outward ones.
-pub fn draw_path(pen: CanvasRenderingContext2D, game: Sweep) {
+// Gold arrows and a bar mark the inward strokes, and small gray dots the rest.
+pub fn draw_path(pen: CanvasRenderingContext2D, game: Sweep, boldness: F64) {
   shade_path(pen, game)
-  first = steps_between_marks - game.step % steps_between_marks
-  for after in first..steps_shown by steps_between_marks {
+  for after in 1..steps_shown {
+    step = game.step + after
+    mark = mark_at(game.path, step)
+    if mark != :bar and (step % steps_between_marks != 0 or is_beside_bar(game.path, step)) {
+      continue
+    }
+
     pose = game.pose(after: after)
     pen.save()
     move_to(pen, F64(pose.at.x), F64(pose.at.y), heading(pose))
+    pen.scale(boldness, boldness)
     pen.global_alpha = min(2.5 * (1.0 - F64(after) / F64(steps_shown)), 1.0)
-    if pose.is_inward() { draw_arrow(pen) } else { draw_dot(pen) }
+    match mark {
+      :arrow => draw_arrow(pen, boldness)
+      :bar => draw_bar(pen, boldness)
+      :dot => draw_dot(pen)
+    }
+
     pen.restore()
   }
+}
+
+// Another mark here would run into the bar.
+fn is_beside_bar(path: Path, step: Int) -> Bool {
+  any near in max(step - 4, 0)..=step + 4 { mark_at(path, near) == :bar }
 }
 
 // A shade along the path, deepest near the brush, lets the marks show against a bright picture.
 // It fades as the picture goes.
 fn shade_path(pen: CanvasRenderingContext2D, game: Sweep) {
-  share_astray = F64(game.tally.strays) / F64(game.sand.grains.size)
+  share = share_astray(game)
   for coat in 1..=6 {
     pen.begin_path()
     for after in 0..steps_shown * (coat + 4) / 10 by 2 {
@@ -82,17 +108,25 @@ fn shade_path(pen: CanvasRenderingContext2D, game: Sweep) {
       pen.line_to(at.x, at.y)
     }
 
-    outline(pen, "rgb({shadow} / {0.17 * share_astray * share_astray})", 30.0 - 2.0 * F64(coat))
+    outline(pen, "rgb({shadow} / {0.17 * share * share})", 30.0 - 2.0 * F64(coat))
   }
 }
 
-fn draw_arrow(pen: CanvasRenderingContext2D) {
+fn draw_arrow(pen: CanvasRenderingContext2D, boldness: F64) {
   pen.begin_path()
   pen.move_to(-3, -6)
   pen.line_to(3, 0)
   pen.line_to(-3, 6)
-  outline(pen, "rgb({shadow} / 0.6)", 7.0)
+  outline(pen, casing(0.6, boldness), 7.0)
   outline(pen, "rgb({gold})", 3.4)
+}
+
+fn draw_bar(pen: CanvasRenderingContext2D, boldness: F64) {
+  pen.begin_path()
+  pen.move_to(0, -20)
+  pen.line_to(0, 20)
+  outline(pen, casing(0.8, boldness), 9.5)
+  outline(pen, "rgb({gold})", 5.0)
 }
 
 fn draw_dot(pen: CanvasRenderingContext2D) {

@@ -1,5 +1,6 @@
-// A player for the tests and for slow/followers.stet. The page doesn't use it.
+// Players for the tests and for the scripts in slow/. The page doesn't use them.
 import ./advice { advice_for }
+import ./marks { mark_at }
 import ./sweep { Hand, Sweep }
 
 // Someone who does what the page says, always this many moments after it says so.
@@ -22,6 +23,18 @@ pub fn Follower.play_moment(edit self, edit game: Sweep) {
 pub fn Follower.finishes(edit self, take game: Sweep, rounds: Int) -> Bool {
   for _ in 0..rounds * game.path.poses.size {
     @play_moment(edit game)
+    if game.tally.strays == 0 and game.hand != :lowering { return true }
+  }
+
+  false
+}
+
+// The same for someone who holds from each inward turn until the bar, always this late or early.
+pub fn finishes_by_marks(take game: Sweep, moments_late: Int, rounds: Int) -> Bool {
+  size = game.path.poses.size
+  for _ in 0..rounds * size {
+    mark = mark_at(game.path, (game.step - moments_late).floor_mod(size))
+    game.advance(if mark == :arrow { :lowering } else { :lifting })
     if game.tally.strays == 0 and game.hand != :lowering { return true }
   }
 

@@ -10,6 +10,9 @@ import ./session
 // The brush's canvas is this many spots across, to leave room beyond the rim.
 const overlay_spots = 920.0
 
+// On a canvas that's narrower than this, the ring and the marks stop shrinking with the tray.
+const roomy_pixels = 760.0
+
 // The brush takes about this long to rise or fall.
 const lift_ms = 70.0
 
@@ -50,9 +53,10 @@ fn show_brush(canvas: HTMLCanvasElement) {
   var lift = 1.0, last_frame = await Window.next_frame()
   loop {
     clear_to_fit(canvas, pen)
-    brush_art.draw_ring(pen)
+    boldness = (roomy_pixels / F64(canvas.client_width)).clamp(1.0, 2.2)
+    brush_art.draw_ring(pen, session.game, boldness)
     brush_art.circle_strays(pen, session.game.last_strays())
-    brush_art.draw_path(pen, session.game)
+    brush_art.draw_path(pen, session.game, boldness)
     brush_art.draw_brush(pen, session.game, session.part_moment, lift)
 
     now = await Window.next_frame()

@@ -32,6 +32,36 @@ test "the path has gray dots on the way out and gold arrows on the way in, and t
   expect any y in -110..=-108 { is_gold(color_of(tab, ".overlay", 920.0, 0, y)) }
 }
 
+// Whether there's gold this far to the right of picture 7's path, at a step.
+fn is_gold_beside(tab: BrowserTab, step: Int, aside: Int) -> Bool {
+  pose = Picture(7).route.path().poses[step]
+  (x, y) = (pose.at.x - aside * pose.dy / 1024, pose.at.y + aside * pose.dx / 1024)
+  is_gold(color_of(tab, ".overlay", 920.0, x, y))
+}
+
+test "the arrows end in a gold bar across the path, where the page says to let go" {
+  set_time_limit(120s)
+  tab = open_picture(7)
+  (width, height) = each((1280, 800), (360, 740))
+  tab.resize(width, height, pixel_ratio: 2.0)
+  wait(1500ms)
+  expect tab.has_text(css("main > header"), "and let go at the gold bar.")
+  expect [-18, 0, 18].all(aside => is_gold_beside(tab, 207, aside))
+  expect not is_gold_beside(tab, 189, 18) and any step in 186..=192 { is_gold_beside(tab, step, 0) }
+  expect every step in 210..=225 { not is_gold_beside(tab, step, 0) }
+}
+
+test "on a phone, a fresh picture's ring is two pixels of gold or more, with a solid dark edge" {
+  set_time_limit(120s)
+  tab = open_picture(7)
+  tab.resize(each(280, 390), 740, pixel_ratio: 3.0)
+  wait(200ms)
+  across = List.filled_by(30, i => color_of(tab, ".overlay", 920.0, -95 - i, 0))
+  spot = tab.bounding_box(css(".overlay")).width / 920.0
+  expect F64(across.count(is_gold)) * spot >= 2.0
+  expect F64(across.count(color => color.a > 230 and color.r < 40)) * spot >= 3.0
+}
+
 test "the brush is drawn where it is, at sixty steps a second, or four times that in a hurry" {
   tab = open_picture(1)
   wait(1s)

@@ -74,7 +74,15 @@ h1 { font-size: 1.9rem; font-weight: 400; line-height: 1.1; letter-spacing: -0.0
 .panel footer button { flex: none; color: var(--faint-ink); background: none }
 h1:focus { outline: none }
 
-dialog.pictures { width: 42rem; max-width: calc(100vw - 1rem); padding: clamp(0.75rem, 4vw, 1.5rem); color: var(--ink) }
+dialog.pictures {
+  --paper: #221e1a;
+  width: 42rem;
+  max-width: calc(100vw - 1rem);
+  padding: clamp(0.75rem, 4vw, 1.5rem);
+  scroll-padding-top: 5rem;
+  color: var(--ink);
+  background: var(--paper);
+}
 
 @media (hover: none) {
   .controls kbd { display: none }

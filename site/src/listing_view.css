@@ -1,4 +1,16 @@
-header { display: flex; gap: 0.5rem; align-items: center; justify-content: space-between }
+/* "Close" stays in reach down a long list. The shadow covers the dialog's padding above it. */
+header {
+  position: sticky;
+  top: 0;
+  z-index: 1;
+  display: flex;
+  gap: 0.5rem;
+  align-items: center;
+  justify-content: space-between;
+  background: var(--paper);
+  box-shadow: 0 -1rem 0 0.5rem var(--paper), 0 0.4rem var(--paper);
+}
+
 h2 { margin: 0; font: 400 1.5rem/1.1 var(--font-heading) }
 header button, form button, input { min-height: 2.75rem }
 
@@ -11,6 +23,7 @@ h3 {
 }
 
 form { display: grid; grid-template-columns: minmax(0, 1fr) auto; gap: 0.5rem; align-items: end; max-width: 20rem }
+form button { align-self: end }
 form p { grid-column: 1 / -1; margin: 0; color: #f08d6e; font-size: 0.85rem }
 .nothing { color: var(--faint-ink); font: italic 1.15rem/1.3 var(--font-heading) }
 
@@ -24,7 +37,7 @@ ul {
 }
 
 li { margin: 0 }
-li button { display: flex; gap: 0.75rem; align-items: center; width: 100%; padding: 0.35rem; border-radius: var(--radius); text-align: start }
+li button { display: flex; gap: 0.75rem; align-items: center; justify-content: start; width: 100%; padding: 0.35rem; border-radius: var(--radius); text-align: start }
 li button:hover { background: #ffffff14 }
 strong { display: block; font: 400 1.1rem/1.3 var(--font-heading) }
 small { color: var(--faint-ink); font-size: 0.82rem }

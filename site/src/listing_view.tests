@@ -203,6 +203,8 @@ test "a list of 300 fits a window of 280 pixels, and works by touch" {
     expect 0.0 <= box.x and box.x + box.width <= 280.0 and box.height >= 40.0
   }
 
+  tab.focus(css(".poured li:last-child button"))
+  expect 0.0 <= tab.bounding_box("Close").y < 100.0
   tab.tap(entry("poured", 99999))
   expect tab.address() == "/?picture=99999"
 }

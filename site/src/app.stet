@@ -65,14 +65,21 @@ claim never uses Storage.set except [
   saving.remove,
 ]
 
+// Only a moment gives a tab its turn to save, apart from getting it back as a picture opens.
+claim never uses saving.take_turn except [session.glide]
+claim never uses saving.begin except [session.begin_saving, session.lay]
+
+// A saved sweep is removed only after a yes, or as its picture opens without it.
+claim never uses saving.remove except [session.end_sweeping, session.start_over, saving.begin]
+claim before session.end_sweeping() { dialog.confirm returned true }
+claim before session.start_over() { dialog.confirm returned true }
+
 // The heap is poured, and a result recorded, only after the player has said yes.
 claim before Pouring.new(_) { dialog.confirm returned true }
 claim before Bests.record(_, _, _) { dialog.confirm returned true }
 
-// Nor is a sweep replaced without a yes, unless it has just been saved or there's nothing to save.
-claim before session.lay(_) {
-  dialog.confirm returned true or last saving.save returned true
-}
+// Nor is a sweep replaced without a yes, unless saving has just said that it can be left.
+claim before session.lay(_) { dialog.confirm returned true or saving.save returned true }
 
 live strays = session.game.tally.strays
 live is_begun = session.game.strokes > 0

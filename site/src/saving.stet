@@ -90,6 +90,8 @@ fn forget_turn() { (@turn, @has_failed, @opening) = (none, false, none) }
 
 // The brush has just been down. Returns whether this tab has only now taken the turn.
 pub fn take_turn(number: Number) -> Bool {
+  claim before Storage.set(area, _, _) { area == :session }
+
   found = saved_head(number)?.brushing
   is_new = @turn is none or @turn?.found != found
   @latest_ms = max(Clock.now().ms(), @latest_ms + 1)
@@ -102,6 +104,11 @@ pub fn take_turn(number: Number) -> Bool {
 // Saves the sweep as it is now, if it's this tab's turn. Returns whether it can be left unasked.
 // It isn't given the sweep itself, since the page would then copy all the sand at the next moment.
 pub fn save(number: Number, progress: Progress, with_sand: fn(Head) -> Text) -> Bool {
+  // It writes only this picture's sweep, and never removes that or anything else to make room.
+  claim before Storage.set(_, key, text) {
+    key == "glide/{number}" or (key == "sweep/{number}" and text is not none)
+  }
+
   found = saved_head(number)
   if @turn?.found != found?.brushing { @turn = none }
   if @turn is some(turn) {
@@ -117,6 +124,8 @@ pub fn save(number: Number, progress: Progress, with_sand: fn(Head) -> Text) -> 
 }
 
 pub fn remove(number: Number) {
+  claim before Storage.set(_, key, _) { key == "sweep/{number}" or key == "glide/{number}" }
+
   forget_turn()
   _ = store_whole(number, none)
 }

@@ -105,10 +105,12 @@ pub action offer_picture(next: Picture) {
 pub action offer_to_start_over() {
   skip if running
 
-  if await ask("Start this picture over?", unpoured, "Start again") {
-    saving.remove(@picture.number)
-    lay(@picture)
-  }
+  if await ask("Start this picture over?", unpoured, "Start again") { start_over() }
+}
+
+fn start_over() {
+  saving.remove(@picture.number)
+  lay(@picture)
 }
 
 pub action offer_to_pour() {

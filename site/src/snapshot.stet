@@ -46,6 +46,9 @@ fn checksum(line: Str, letters: [u8]) -> Text { "{crc.crc32(crc.crc32(0, line), 
 // A grain is its column and its row, in two digits of base 64 each, with its color in the first.
 // This runs between two frames, and going by way of bytes and base64 takes twice as long.
 fn spell(grains: [Grain]) -> List<u8> {
+  claim result.size == 4 * grains.size
+  claim every i, grain in grains { grain_in(result, i) == grain }
+
   var letters = List.filled(4 * grains.size, u8(0))
   for i, grain in grains {
     (column, row) = (grain.at().x + tray_radius, grain.at().y + tray_radius)
@@ -59,13 +62,27 @@ fn spell(grains: [Grain]) -> List<u8> {
 }
 
 fn grains_in(letters: [u8]) -> List<Grain>? {
+  claim (result is not none)
+    == (letters.size % 4 == 0
+      and every i in 0..letters.size / 4 { grain_in(letters, i) is not none })
+  claim if result is some(grains) {
+    grains.size == letters.size / 4 and every i, grain in grains { grain_in(letters, i) == grain }
+  }
+
   if letters.size % 4 != 0 { return none }
   var grains = List<Grain>()
   for i in 0..letters.size / 4 { grains.push(try grain_in(letters, i)) }
   grains
 }
 
+// No grain is added, lost, recolored or moved by being spelled and read back.
+pub proof fn grains_come_back(grains: [Grain]) {
+  claim grains_in(spell(grains)) is some(again) and again == grains
+}
+
 fn grain_in(letters: [u8], i: Int) -> Grain? {
+  require 0 <= i < letters.size / 4
+
   first = Int(letters[4 * i]) - zero
   column = first / 6 * 64 + letters[4 * i + 1] - zero
   row = (Int(letters[4 * i + 2]) - zero) * 64 + letters[4 * i + 3] - zero

@@ -83,6 +83,18 @@ pub fn Sweep.resumed(take grains: List<Grain>, take path: Path, progress: Progre
   Sweep { tally: Tally(grains), sand: Sand(grains, turn: turn), path, step, strokes, calm_moments }
 }
 
+// Nothing that decides how a sweep goes on is left out of its progress. `changes` is only for the
+// painter, and the sand's load is counted afresh at every moment.
+pub proof fn resuming_forgets_nothing(game: Sweep) {
+  require game.strokes > 0
+  claim if Sweep.resumed(game.sand.grains, game.path, game.progress()) returns resumed {
+    resumed is some(again)
+      and again.sand.grains == game.sand.grains
+      and again.sand.turn == game.sand.turn
+      and again == Sweep { ..game, sand: again.sand, hand: :lifting, changes: 0 }
+  }
+}
+
 // Where the brush will be after this many more steps.
 pub fn Sweep.pose(self, after: Size = 0) -> Pose { @path.poses[(@step + after) % @path.poses.size] }
 

@@ -309,3 +309,28 @@ test "nothing moves under the player's finger as a sweep is begun, or can't be s
   expect tab.is_visible("Start over") and notices(tab) == [not_saved]
   expect tab.bounding_boxes(css(".tray, .controls, .panel footer")) == before
 }
+
+test "Back resumes the saved sweep, and not an older one that the browser had kept" {
+  set_time_limit(5m)
+  tab = open_exactly("/?picture=7")
+  tap_and_wait(tab)
+  tab.visit("/?picture=6")
+  tab.click("New picture")
+  tap_and_wait(tab)
+  tab.back()
+  wait(1s)
+  expect score(tab)[1] == 2 and notices(tab) == [carrying_on] and tab.browser_messages() == []
+}
+
+test "ten sweeps fit in the browser's own storage" {
+  set_time_limit(5m)
+  tab = open_exactly("/?picture=1")
+  for _ in 1..=10 {
+    tab.press("space")
+    wait(300ms)
+    expect notices(tab) == []
+    tab.click("New picture")
+  }
+
+  expect every number in 1..=10 { snapshot.head_of(stored(tab, number))?.progress.strokes == 1 }
+}

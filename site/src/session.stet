@@ -85,6 +85,14 @@ task save_on_leaving {
   }
 }
 
+// Back can bring a page out of the browser's cache just as it was left, though its picture may have
+// been swept further or poured since. A stroke there would overwrite the later work.
+task reopen_on_return {
+  window.on_pageshow(event => {
+    if event.persisted and @pouring is none and save() { window.location.reload() }
+  })
+}
+
 fn lay(next: Picture) {
   holds.lift_brush()
   @game = sweep_of(next)

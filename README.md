@@ -55,9 +55,10 @@ fewest strays, and then the fewest strokes.
 
 ## Limits
 
-- A sweep that's under way isn't saved. The browser asks before a reload, Back or closing the tab
-  would lose one. But a browser may drop a tab without asking, as it can in the background or on a
-  phone, and the sweep goes with it.
+- Chromium has room for about 14 saved sweeps. A tab that's dropped without warning loses half a
+  second, but if the whole browser is killed, it can lose a minute or more that it hadn't yet put on
+  disk. Clearing the site's data removes the sweeps and the bests.
+- A save takes about 5 ms, which can cost a frame on a device that's only just keeping up.
 - It's written in Stet, whose pages are experimental. It has been tried only in Chromium.
 
 ## The rules, and how they're kept
@@ -67,6 +68,17 @@ fewest strays, and then the fewest strokes.
 - A sweep starts with its picture's own grains and path. However it's changed after that, it keeps
   the path and the number of grains of each color, and no grain leaves the tray (`picture.stet`,
   `sweep.stet`, `sand.stet`, `grain.stet`). That the page opens on that sweep is only tested.
+- A sweep that's taken up from another's grains and progress has its grains, step, strokes and luck,
+  and is as near rest, with the brush lifted. A picture takes up only as many grains as it has, each
+  in its own color. Grains that are spelled for saving read back the same (`sweep.stet`,
+  `picture.stet`, `snapshot.stet`). The rest of the saved text, that a picture does take up its own
+  sweep, and that play then goes on alike, are only tested.
+- Saving or removing a sweep writes only under that picture's own keys, and saving never removes a
+  sweep (`saving.stet`). When to save, and which tab may, are only tested.
+- The list keeps the sweeps that it's given, latest first, and has each picture's best, by number
+  (`listing.stet`). Finding the saved sweeps and their figures is only tested.
+- A step of the path has the bar just if it's 18 steps before an outward turn, on an inward stroke,
+  and an arrow just if it's earlier in that stroke (`marks.stet`). Drawing them is only tested.
 - A grain moves only if the lowered brush touches it, or if it's crowded off a pile onto a much
   lower one close by. The brush touches nothing far from it, and while it's lifted, sand that isn't
   piled up stays where it is (`sweep.stet`, `sand.stet`, `brush.stet`).
@@ -87,11 +99,13 @@ fewest strays, and then the fewest strokes.
 - A pouring has just the heap of the sand that it's given, color for color (`pouring.stet`).
 - Recording a result keeps the better of it and the picture's best: the fewest strays, and then the
   fewest strokes. No other picture's best is changed or added (`scores.stet`).
-- Nothing in the page moves a grain except by the moments of a sweep. Only the code behind the four
-  buttons that pour or lay a picture can pour the heap, record a result or lay a new sweep. The
-  first two wait for a yes, and so does the third if `is_under_way` says that a sweep would be lost.
-  What it says is only tested. Nothing but pouring and the sound's switch writes to storage.
-  Only the code for a moment, a question or a new picture can use up or drop a tap (`app.stet`).
+- Nothing in the page moves a grain except by the moments of a sweep. Only the code behind the
+  buttons and the field that pour, start over or open a picture can pour the heap, record a result
+  or lay a sweep. Pouring, recording and starting over wait for a yes, and so does opening a picture
+  unless `saving.save` says that the sweep can be left. What it says is only tested. Only pouring
+  records a best. A saved sweep is removed only after a yes, or by the code that drops an unreadable
+  one as its picture opens. Nothing but those, saving and the sound's switch writes to storage. Only
+  the code for a moment, a question, the list or a new picture can use up or drop a tap (`app.stet`).
 
 That last one is about which code may call which. It wouldn't see a timer that was put inside those
 buttons' code, or code that swapped the whole game for a saved copy or for `opening_game` again. The
@@ -122,6 +136,12 @@ The claims take their geometry from `Spot.remoteness`, `is_on_tray`, `is_in_ring
   late, in three rounds. slow/followers.stet, which is run by hand, plays one picture on each of the
   eight paths at every lateness, in four. On a thin layer, at three latenesses on each path, such a
   player scatters only in the 20 steps before an inward turn.
+- That a player who holds from each inward turn until the bar gathers a whole picture in three
+  rounds, on time or six moments early or late. `stet test` plays pictures 7 and 12, and
+  slow/bars.stet, which is run by hand, plays one on each of the eight paths.
+- That a resumed sweep goes on grain for grain as if it had never been left, and that each way of
+  leaving saves that very moment. So are two tabs, Back, full storage, damage, and room for ten.
+- The list's entries, images and field, by keyboard and by touch.
 - That every press lowers the brush, apart from the dropped taps, and nothing else does. Drawn runs
   of holds, taps, questions and new pictures are compared with a model of those rules.
 - That circles are drawn round two strays and round 150, and not round 151. A test opens the page on
@@ -130,10 +150,13 @@ The claims take their geometry from `Spot.remoteness`, `is_on_tray`, `is_in_ring
   exactly the rules'. In every page test that pours, the stream's sand is compared with the heap.
 - That the page waits. An untouched picture, a begun one and each open question are left for ten
   minutes in sight and then a month hidden, and are as they were.
-- That the browser asks before the page is left, just while a picture is begun and not yet poured.
+- That the browser asks before the page is left, just while a begun sweep can't be saved.
 - That a key which was holding the brush doesn't answer a question as it comes up.
 - The patterns, the figures on the page, the controls, saving the bests, where the sand, the brush
   and its path are drawn, and that nothing is cut off in windows from 280 pixels wide.
+
+Speed was measured by hand, in Chromium: a sweep resumes in under a second, and a list of 14 sweeps
+and 300 bests opens in 0.2 seconds. A tab that was crashed by hand resumed too.
 
 The stream's banks and water were only checked by eye. The sound's switch is tested, and its levels
 were measured by hand, but nobody has listened to the sound.
@@ -144,11 +167,14 @@ It's all in site/src.
 
 | | |
 |-|-|
-| The rules | `tray`, `grain`, `brush`, `strokes`, `load`, `piles`, `sand`, `path`, `sweep`, `tally`, `pouring`, `scores` |
+| The rules | `tray`, `grain`, `brush`, `strokes`, `load`, `piles`, `sand`, `path`, `sweep`, `tally`, `pouring`, `scores`, `marks`, `listing` |
+| A sweep as it's saved | `snapshot` |
 | What a picture's number decides | `picture`, `pattern`, `motifs`, `palettes`, `figures` |
-| The page's state | `session`, `holds` |
+| The page's state | `session`, `holds`, `saving` |
 | What's seen and heard | `app`, `readouts`, `advice`, `sound`, `stream`, and each `_view`, `_art` and `_pixels` file |
 | For the tests | `follower`, `staging` |
 
 The page uses Stet's look, dialog and icons. It leaves widgets/shortcuts, which runs a command when a
-key is pressed, because both of the game's keys act for as long as they're held.
+key is pressed, because both of the game's keys act for as long as they're held. It leaves
+extra/data_table too, since "My pictures" is a list of buttons in a fixed order, with no columns.
+Sweeps aren't kept by `storage.records`, which has the browser ask while a write is unfinished.

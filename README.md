@@ -32,6 +32,21 @@ fewest strays, and then the fewest strokes.
     stet test           # runs the tests, some of them in Chromium
     stet release        # writes the site to site/dist
 
+## The rims
+
+A picture's rim is its outermost band, outside the last narrow trim. The remainder of its number,
+divided by three, chooses it: pointed petals for 1, round scallops for 2 and battlements for 0. So
+no picture has the same rim as the next.
+
+- A rim has as many scallops or blocks as it would have had large petals, evenly spaced, with one
+  centered at the top. Each has a pale outline and at least two other colors. They reach to between
+  350 and 356 spots from the center, and bare tray shows between their tips.
+- The picture has within 2% of the grains that it would have with petals, and the very same grains
+  inside the rim.
+- Every picture used to have petals. A sweep that was saved then resumes with its petals, and the
+  picture gets its own rim once that's poured or started over. Under "Poured", its image always has
+  its own rim.
+
 ## Putting a picture down
 
 - **A sweep is saved** in the browser from its first stroke: twice a second, and at the very moment

@@ -19,6 +19,9 @@ pub fn text_of(number: Number, game: Sweep, at_ms: Int = 1) -> Text {
   write(Head { number, brushing, progress: game.progress() }, game.sand.grains)
 }
 
+// This changes if any grain has another spot, color or place in the list.
+pub fn fingerprint(grains: [Grain]) -> u32 { crc.crc32(0, spell(grains)) }
+
 pub fn sweep_in(text: Str, number: Number) -> Sweep? {
   saved = try read(text)
   Picture(number).resume(saved.grains, saved.head.progress)

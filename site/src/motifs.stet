@@ -4,7 +4,8 @@ import math { pi, tau }
 // A motif is drawn in five inks, and its band chooses a color for each.
 pub type Ink = ground | line | body | heart | behind
 
-// `aspect` is how wide one repeat likes to be, against the height of its band.
+// `aspect` is how wide one repeat likes to be, against the height of its band. Petals, scallops and
+// battlements share one, so that a rim has as many of each.
 pub table Motif | aspect: F64 {
   rosette       | 1.0
   petals        | 0.85
@@ -17,6 +18,8 @@ pub table Motif | aspect: F64 {
   teeth         | 1.0
   rope          | 0.9
   rays          | 0.7
+  scallops      | 0.85
+  battlements   | 0.85
 }
 
 // A point in one repeat of a motif, measured in spots. `side` is from the repeat's middle line, and
@@ -29,6 +32,16 @@ fn Place.to_edge(self) -> F64 { @half_width - @off() }
 
 // How far the point is above the middle of the band.
 fn Place.rise(self) -> F64 { @up - @height / 2.0 }
+
+// A repeat widens toward the outside of its band.
+fn Place.half_width_at(self, up: F64) -> F64 { @half_width * (@inner + up) / (@inner + @up) }
+
+// The point's `off` and `up` along straight lines, for a shape that mustn't bend with its band.
+fn Place.straightened(self) -> (F64, F64) {
+  radius = @inner + @up
+  angle = @off() / radius
+  (radius * angle.sin(), radius * angle.cos() - @inner)
+}
 
 const line_width = 2.8
 
@@ -45,6 +58,8 @@ pub fn ink_at(motif: Motif, place: Place) -> Ink {
     :teeth => teeth(place)
     :rope => rope(place)
     :rays => rays(place)
+    :scallops => scallops(place)
+    :battlements => battlements(place)
   }
 }
 
@@ -110,6 +125,38 @@ fn petal_depth(place: Place, off: F64, height: F64) -> F64 {
   // An edge that slants is nearer than it seems from straight across.
   slant = place.half_width / height * 2.4 * share.pow(0.7) * (pi * share.pow(1.7)).sin()
   (width - off) / slant.hypot(1.0)
+}
+
+// Scallops and blocks stop this far short of their band's edge, which leaves room for a block's
+// corners. With the gaps between them, it also leaves about as much tray bare as petals do.
+const headroom = 3.0
+
+// A row of round arches, each with two smaller ones inside it, like the growth rings of a shell.
+fn scallops(place: Place) -> Ink {
+  (off, up) = place.straightened()
+  (size, top) = (place.half_width_at(place.height * 0.55) * 0.86, place.height - headroom)
+  for (share, ink) in [(0.42, Ink.behind), (0.72, Ink.heart), (1.0, Ink.body)] {
+    depth = size * share - off.hypot(max(up - (top - size) * share, 0.0))
+    if depth > line_width * share { return ink }
+    if depth > 0.0 { return :line }
+  }
+
+  :ground
+}
+
+// Square blocks on a wall. One border runs round them all, and a pillar stands in each.
+fn battlements(place: Place) -> Ink {
+  (off, up) = place.straightened()
+  size = place.half_width_at(place.height) * 0.62
+  block = min(size - off, place.height - headroom - up)
+  depth = max(block, place.height * 0.47 - up)
+  if depth <= 0.0 { return :ground }
+  if depth < line_width { return :line }
+
+  border = line_width + size * 0.26
+  if depth < border { return :body }
+  if block > border + size * 0.12 { return :heart }
+  if block > border or depth < border + size * 0.12 { :line } else { :behind }
 }
 
 // Two rows of overlapping arches, like the scales of a fish.

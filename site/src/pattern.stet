@@ -11,10 +11,17 @@ const trim_height = 15.0
 // A pale line of this width runs along the inside of every band.
 const seam_width = 2.6
 
+// The outermost band, which gives a picture its outline.
+pub table Rim | motif: Motif {
+  petals      | :petals
+  scallops    | :scallops
+  battlements | :battlements
+}
+
 type Band { inner: F64, outer: F64, motif: Motif, repeats: Int, colors: List<Color> }
 
-pub fn lay(edit rng: Rng) -> List<Grain> {
-  bands = invent_bands(edit rng)
+pub fn lay(edit rng: Rng, rim: Rim) -> List<Grain> {
+  bands = invent_bands(edit rng, rim)
   var grains = List<Grain>()
   for at in scattered_spots(edit rng) {
     if color_at(bands, at) is some(color) { grains.push(Grain(color, at)) }
@@ -24,10 +31,10 @@ pub fn lay(edit rng: Rng) -> List<Grain> {
 }
 
 // The same pattern as `lay` gives, in far fewer grains, which lie in rows this far apart.
-pub fn sketch(edit rng: Rng, spacing: Int) -> List<Grain> {
+pub fn sketch(edit rng: Rng, rim: Rim, spacing: Int) -> List<Grain> {
   require spacing > 0
 
-  bands = invent_bands(edit rng)
+  bands = invent_bands(edit rng, rim)
   var grains = List<Grain>()
   for y in spacing / 2 - tray.tray_radius..tray.tray_radius by spacing {
     for x in spacing / 2 - tray.tray_radius..tray.tray_radius by spacing {
@@ -54,9 +61,9 @@ fn scattered_spots(edit rng: Rng) -> List<Spot> {
   spots
 }
 
-// A flower in the middle and petals round the edge, with three wide bands between, and a narrow
+// A flower in the middle and a rim round the edge, with three wide bands between, and a narrow
 // trim after each.
-fn invent_bands(edit rng: Rng) -> List<Band> {
+fn invent_bands(edit rng: Rng, rim: Rim) -> List<Band> {
   symmetry = rng.choice([8, 8, 10, 12]) else panic("there are symmetries to choose from")
   wide: List<Motif> = rng.sample([:petals, :fans, :diamonds, :blossoms, :scrolls, :lace], 3)
   trims: List<Motif> = rng.sample([:beads, :teeth, :rope, :rays], 4)
@@ -69,7 +76,7 @@ fn invent_bands(edit rng: Rng) -> List<Band> {
   }
 
   add_band(edit bands, trims[3], trim_height, symmetry, edit rng)
-  add_band(edit bands, :petals, picture_radius - bands[bands.size - 1].outer, symmetry, edit rng)
+  add_band(edit bands, rim.motif, picture_radius - bands[bands.size - 1].outer, symmetry, edit rng)
   bands
 }
 

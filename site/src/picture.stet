@@ -22,12 +22,12 @@ pub fn Picture.next(self) -> Picture { Picture(Number.of(@number + 1) else 1) }
 
 pub fn Picture.grains(self) -> List<Grain> {
   var rng = random.new(@number)
-  pattern.lay(edit rng)
+  pattern.lay(edit rng, :petals)
 }
 
 pub fn Picture.sketch(self, spacing: Int) -> List<Grain> {
   var rng = random.new(@number)
-  pattern.sketch(edit rng, spacing)
+  pattern.sketch(edit rng, :petals, spacing)
 }
 
 pub fn Picture.sweep(self) -> Sweep {

@@ -42,7 +42,7 @@ test "sweeps are listed last brushed first, and open by the list or by a bare ad
   tab = make_first_stroke()
   glide_for(60)
   tab.click("New picture")
-  expect score(tab) == [84781, 0]
+  expect score(tab) == [84558, 0]
   tap_and_wait(tab)
   eighth = "Picture 8 {score(tab)[0].with_commas()} strays, 1 stroke"
   tab.click("My pictures")

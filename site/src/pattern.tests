@@ -43,6 +43,8 @@ test "the rim changes nothing else about the bands, not even how often it repeat
   expect bands[..8] == petaled[..8] and bands[8] == Band { ..petaled[8], motif: rim.motif }
 }
 
+expect bands_of(1, :petals)[8].repeats == 50
+
 // A rim's shape depends only on where it begins and how often it repeats. This has a seed for each
 // such size that any picture's number gives.
 fn seeds_of_every_size() -> List<Int> {

@@ -3,31 +3,42 @@ import random
 import ./figures { Figure, Route }
 import ./grain { Grain }
 import ./palettes { Palette }
-import ./pattern
+import ./pattern { Rim }
 import ./sand { Sand }
 import ./sweep { Progress, Sweep }
 
 pub type Number = Int where 1 <= it <= 99999
 
-pub data Picture { number: Number, palette: Palette, route: Route }
+pub data Picture { number: Number, palette: Palette, route: Route, rim: Rim }
 
-// Pictures that are next to each other never share a palette or a figure.
+// Pictures that are next to each other never share a palette, a figure or a rim.
 pub fn Picture.new(number: Number) -> Picture {
   figure = Figure.all[(number + number / 4) % Figure.all.size]
   route = Route { figure, is_clockwise: number / 16 % 2 == 0 }
-  Picture { number, palette: Palette.all[number % Palette.all.size], route }
+  Picture {
+    number,
+    palette: Palette.all[number % Palette.all.size],
+    route,
+    rim: rim_of(number % 3),
+  }
+}
+
+table rim_of(remainder: Int) -> Rim {
+  1    => :petals
+  2    => :scallops
+  else => :battlements
 }
 
 pub fn Picture.next(self) -> Picture { Picture(Number.of(@number + 1) else 1) }
 
 pub fn Picture.grains(self) -> List<Grain> {
   var rng = random.new(@number)
-  pattern.lay(edit rng, :petals)
+  pattern.lay(edit rng, @rim)
 }
 
 pub fn Picture.sketch(self, spacing: Int) -> List<Grain> {
   var rng = random.new(@number)
-  pattern.sketch(edit rng, :petals, spacing)
+  pattern.sketch(edit rng, @rim, spacing)
 }
 
 pub fn Picture.sweep(self) -> Sweep {
@@ -36,22 +47,30 @@ pub fn Picture.sweep(self) -> Sweep {
   Sweep(Sand(@grains()), @route.path())
 }
 
-// It's none unless these are the picture's own grains, wherever they've been swept to.
+// Every picture once had petals, and browsers still have sweeps that were begun then.
+fn Picture.with_petals(self) -> Picture { Picture { ..self, rim: :petals } }
+
+// Whether these are the picture's own grains, wherever they've been swept to.
+fn Picture.is_made_of(self, grains: [Grain]) -> Bool {
+  claim result
+    == (grains.size == @grains().size
+      and every i, own in @grains() { grains[i].color == own.color })
+
+  own = @grains()
+  grains.size == own.size and every i, grain in own { grains[i].color == grain.color }
+}
+
+// It's none unless these are the picture's own grains, or those that it had with petals.
 pub fn Picture.resume(self, take grains: List<Grain>, progress: Progress) -> Sweep? {
   claim if result is some(game) {
-    game.sand.grains.size == @grains().size
-      and (every i, own in @grains() { game.sand.grains[i].color == own.color })
+    (@is_made_of(game.sand.grains) or @with_petals().is_made_of(game.sand.grains))
       and game.sand.grains == old grains
       and identical(game.path, @route.path())
       and game.progress() == progress
       and game.hand == :lifting
   }
 
-  own = @grains()
-  if grains.size != own.size or any i, grain in own { grains[i].color != grain.color } {
-    return none
-  }
-
+  if not (@is_made_of(grains) or @with_petals().is_made_of(grains)) { return none }
   Sweep.resumed(grains, @route.path(), progress)
 }
 

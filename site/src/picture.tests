@@ -1,4 +1,5 @@
-import ./snapshot { fingerprint }
+import ./pattern { tips_of }
+import ./snapshot { fingerprint, play, sweep_in, text_of }
 
 // The fingerprints in this file were taken when every picture had petals.
 
@@ -8,6 +9,19 @@ test "pictures 1, 4, 7 and 10 are grain for grain what they were" {
     == [4273179231, 4099171683, 536956692, 4216497009]
   expect [1, 7, 10].map(number => Picture(Number(number)).sweep().tally.strays)
     == [83687, 82705, 85762]
+}
+
+fn rim_and_tips(number: Number) -> (Rim, Int) {
+  (Picture(number).rim, tips_of(Picture(number).grains().map(grain => grain.at())).size)
+}
+
+test rim_and_tips {
+  2     => (:scallops, 40)
+  8     => (:scallops, 60)
+  9     => (:battlements, 32)
+  12    => (:battlements, 40)
+  99998 => (:scallops, 40)
+  99999 => (:battlements, 48)
 }
 
 fn inside(number: Number, radius: Int) -> u32 {
@@ -42,4 +56,31 @@ test "a picture reaches to between 350 and 356 spots, and lies still for a minut
   expect 350.0 <= furthest <= 356.0
   for _ in 0..3600 { game.advance(:lifting) }
   expect game.sand.grains == picture.grains()
+}
+
+// One stroke on a picture as it was laid before it had a rim of its own.
+pub fn stroke_on_petals(number: Number) -> Sweep {
+  var game = Picture(number).with_petals().sweep()
+  play(edit game, [(:lifting, 105), (:lowering, 90)])
+  game
+}
+
+test "a sweep that was saved when every picture had petals is still taken up" {
+  set_time_limit(120s)
+  (number, checksum) = each((Number(8), "323158216"), (Number(12), "1088551137"))
+  game = stroke_on_petals(number)
+  text = text_of(number, game)
+
+  // The page of that time wrote this checksum, so it's the very same text.
+  expect text.lines()[0] == checksum
+  expect sweep_in(text, number)?.sand.grains == game.sand.grains
+}
+
+test "a picture takes up no rim that it never had, nor another picture's petals" {
+  set_time_limit(120s)
+  progress = Progress { step: 0, strokes: 1, turn: 0, calm_moments: 0 }
+  (picture, rim) = (Picture(each(7, 8, 9)), each(Rim.all))
+  expect (picture.resume(Picture { ..picture, rim }.grains(), progress) is not none)
+    == (rim == picture.rim or rim == :petals)
+  expect picture.resume(Picture { ..picture.next(), rim }.grains(), progress) is none
 }

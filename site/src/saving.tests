@@ -58,7 +58,7 @@ test "however a sweep is left, that very moment is saved, and nothing asks" {
     :visiting => tab.visit("/?picture=9")
     :new_picture => {
       tab.click("New picture")
-      expect score(tab) == [84781, 0]
+      expect score(tab) == [84558, 0]
     }
     :question => tab.click("Pour into the stream")
   }

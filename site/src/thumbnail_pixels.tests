@@ -15,7 +15,7 @@ test "a pixel blends its own grains, and the rest are clear" {
 }
 
 test "a sketch has the picture's own pattern, out to its edge" {
-  picture = Picture(each(1, 7, 99999))
+  picture = Picture(each(1, 7, 8, 99999))
   laid = Map.of(picture.grains(), grain => (grain.at(), grain.color))
   sketch = picture.sketch(spots_in_a_pixel)
   shared = sketch.filter(grain => laid.has(grain.at()))

@@ -9,6 +9,7 @@ import ./player {
 import ./scores { Bests }
 import ./snapshot { first_stroke, text_of }
 import ./tray { Spot }
+import ./tray_view { shows_tips }
 
 with test_tabs
 
@@ -235,4 +236,23 @@ test "a sweep's image has its stroke, and a poured picture's has its own whole p
         == palettes.pigment(picture.palette, grain.color).rgb
     }
   }
+}
+
+test "picture 12 has battlements in its image once it's poured, and when it's swept again" {
+  set_time_limit(5m)
+  tab = open_exactly("/?picture=12")
+  pour(tab)
+  tab.click("My pictures")
+  wait(1s)
+  sketch = Picture { ..Picture(12), rim: :battlements }.sketch(spots_in_a_pixel)
+  for chunk in sketch.filter(grain => grain.at().distance() > 330.0).chunks(20) {
+    color = image_at(tab, ".poured", chunk[0].at())
+    expect color.r * 65536 + color.g * 256 + color.b == palettes.pigment(:ember, chunk[0].color).rgb
+  }
+
+  // This is in the gap beside the top block, where there used to be a petal.
+  expect image_at(tab, ".poured", Spot { x: 27, y: -333 }).a == 0
+  tab.click("Close")
+  tab.click("Sweep it again")
+  expect shows_tips(tab, 40) and score(tab) == [83658, 0]
 }

@@ -1,4 +1,5 @@
 import test_tabs { BrowserTab, css, open_blank_tab, wait }
+import ./picture { stroke_on_petals }
 import ./player {
   glide_for, hold_for, is_lowered, make_first_stroke, notices, numbers, open_exactly, pour, score,
   tap_and_wait,
@@ -174,6 +175,34 @@ test "a sweep that's damaged or another picture's is dropped, and nothing else i
 
   tab.click("New picture")
   expect score(tab) == [eighth.tally.strays, 1] and notices(tab) == [carrying_on]
+}
+
+test "a sweep from when every picture had petals goes on with them, until it's ended" {
+  set_time_limit(5m)
+  var rules = stroke_on_petals(12)
+  tab = open_blank_tab()
+  tab.set_frame_rate(10)
+  tab.store(:local, "sweep/12", text_of(12, rules))
+  tab.visit("/")
+  expect tab.address() == "/?picture=12"
+  expect score(tab) == [83100, 1] and notices(tab) == [carrying_on]
+
+  glide_for(60)
+  hold_for(tab, 90)
+  tab.reload()
+  play(edit rules, [(:lifting, 60), (:lowering, 90)])
+  expect score(tab) == [rules.tally.strays, 2] and notices(tab) == [carrying_on]
+  expect snapshot.read(stored(tab, 12))?.grains == rules.sand.grains
+
+  if each(true, false) {
+    pour(tab)
+    tab.click("Sweep it again")
+  } else {
+    tab.click("Start over")
+    tab.click("Start again")
+  }
+
+  expect score(tab) == [83658, 0] and notices(tab) == []
 }
 
 // Picture 7 with a tap on it, which has come to rest.

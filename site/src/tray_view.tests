@@ -1,6 +1,7 @@
+import math { tau }
 import test_tabs { BrowserTab, TestColor, css, wait }
 import ./picture { Picture }
-import ./player { gather, is_coral, open_picture, strays }
+import ./player { gather, is_coral, open_exactly, open_picture, strays }
 import ./staging { Staging }
 import ./tray { Spot }
 
@@ -138,4 +139,30 @@ test "150 strays are all circled, and 151 aren't at all" with Staging = Staged {
   for place in places {
     expect sides_circled(tab, place) == if count == 150 { 4 } else { 0 }
   }
+}
+
+// Whether sand is drawn near the picture's edge, this share of the way round from the top. It looks
+// at several spots, since the tray shows between grains.
+fn has_sand_at_edge(tab: BrowserTab, share: F64) -> Bool {
+  any radius in 346..=350 {
+    spot = Spot.nearest(F64(radius) * (tau * share).sin(), F64(-radius) * (tau * share).cos())
+    color_of(tab, ".sand", 768.0, spot.x, spot.y).a > 0
+  }
+}
+
+// Whether the rim is drawn with this many tips, one at the top, and bare tray between them.
+pub fn shows_tips(tab: BrowserTab, count: Int) -> Bool {
+  every half in 0..2 * count {
+    has_sand_at_edge(tab, F64(half) / F64(2 * count)) == (half % 2 == 0)
+  }
+}
+
+test "new pictures from 99998 have 40 scallops, 48 blocks, and then picture 1's petals" {
+  set_time_limit(5m)
+  tab = open_exactly("/?picture=99998")
+  expect shows_tips(tab, 40) and strays(tab) == Picture(99998).sweep().tally.strays
+  tab.click("New picture")
+  expect shows_tips(tab, 48) and strays(tab) == Picture(99999).sweep().tally.strays
+  tab.click("New picture")
+  expect tab.address() == "/?picture=1" and strays(tab) == 83687 and not shows_tips(tab, 50)
 }

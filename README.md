@@ -148,12 +148,12 @@ The claims take their geometry from `Spot.remoteness`, `is_on_tray`, `is_in_ring
   step at which the brush brings a lone grain nearer the center, on the four extremes of its luck.
 - That a player who goes by the advice's words, steadily up to 0.3 seconds late in both pressing and
   letting go, gathers a whole picture. `stet test` plays pictures 7 and 12, at once and 0.3 seconds
-  late, in three rounds. slow/followers.stet, which is run by hand, plays one picture on each of the
-  eight paths at every lateness, in four. On a thin layer, at three latenesses on each path, such a
-  player scatters only in the 20 steps before an inward turn.
+  late, in three rounds, or four for picture 12 at once. slow/followers.stet, which is run by hand,
+  plays one picture on each of the eight paths at every lateness, in four. On a thin layer, at three
+  latenesses on each path, such a player scatters only in the 20 steps before an inward turn.
 - That a player who holds from each inward turn until the bar gathers a whole picture in three
-  rounds, on time or six moments early or late. `stet test` plays pictures 7 and 12, and
-  slow/bars.stet, which is run by hand, plays one on each of the eight paths.
+  rounds, on time or six moments early or late. `stet test` plays pictures 7 and 12, and 8 on time,
+  and slow/bars.stet, which is run by hand, plays one on each of the eight paths.
 - That a resumed sweep goes on grain for grain as if it had never been left, and that each way of
   leaving saves that very moment. So are two tabs, Back, full storage, damage, and room for ten.
 - The list's entries, images and field, by keyboard and by touch.

@@ -99,8 +99,11 @@ test "a follower gathers the whole of picture 7 in three rounds, at once or 0.3 
   expect follower.finishes(Picture(7).sweep(), 3)
 }
 
-test "a follower gathers the whole of picture 12 in three rounds, at once or 0.3 seconds late" {
+// A quick player scatters a few grains just over the ring's edge, and can need a round more for
+// them.
+test "a follower gathers the whole of picture 12 in four rounds at once, or three 0.3 seconds late" {
   set_time_limit(15m)
-  var follower = Follower(each(0, 18))
-  expect follower.finishes(Picture(12).sweep(), 3)
+  (moments_late, rounds) = each((Size(0), 4), (Size(18), 3))
+  var follower = Follower(moments_late)
+  expect follower.finishes(Picture(12).sweep(), rounds)
 }

@@ -35,6 +35,11 @@ test "holding until the bar gathers all of picture 7 in three rounds, on time or
   expect finishes_by_marks(Picture(7).sweep(), each(-6, 0, 6), 3)
 }
 
+test "holding until the bar gathers all of picture 8 in three rounds" {
+  set_time_limit(15m)
+  expect finishes_by_marks(Picture(8).sweep(), 0, 3)
+}
+
 test "holding until the bar gathers all of picture 12 in three rounds, on time or six moments off" {
   set_time_limit(15m)
   expect finishes_by_marks(Picture(12).sweep(), each(-6, 0, 6), 3)

@@ -13,6 +13,10 @@ pub data Picture { number: Number, palette: Palette, route: Route, rim: Rim }
 
 // Pictures that are next to each other never share a palette, a figure or a rim.
 pub fn Picture.new(number: Number) -> Picture {
+  claim result.number == number
+  claim (result.rim == :petals) == (number % 3 == 1)
+  claim (result.rim == :scallops) == (number % 3 == 2)
+
   figure = Figure.all[(number + number / 4) % Figure.all.size]
   route = Route { figure, is_clockwise: number / 16 % 2 == 0 }
   Picture {
@@ -30,6 +34,10 @@ table rim_of(remainder: Int) -> Rim {
 }
 
 pub fn Picture.next(self) -> Picture { Picture(Number.of(@number + 1) else 1) }
+
+pub proof fn next_has_another_rim(number: Number) {
+  claim Picture(number).next().rim != Picture(number).rim
+}
 
 pub fn Picture.grains(self) -> List<Grain> {
   var rng = random.new(@number)
@@ -62,6 +70,11 @@ fn Picture.is_made_of(self, grains: [Grain]) -> Bool {
 
 // It's none unless these are the picture's own grains, or those that it had with petals.
 pub fn Picture.resume(self, take grains: List<Grain>, progress: Progress) -> Sweep? {
+  // A begun sweep is never refused because of its rim.
+  claim if @is_made_of(old grains) or @with_petals().is_made_of(old grains) {
+    (result is not none) == (0 <= progress.step < @route.path().poses.size and progress.strokes > 0)
+  }
+
   claim if result is some(game) {
     (@is_made_of(game.sand.grains) or @with_petals().is_made_of(game.sand.grains))
       and game.sand.grains == old grains

@@ -83,11 +83,14 @@ no picture has the same rim as the next.
 - A sweep starts with its picture's own grains and path. However it's changed after that, it keeps
   the path and the number of grains of each color, and no grain leaves the tray (`picture.stet`,
   `sweep.stet`, `sand.stet`, `grain.stet`). That the page opens on that sweep is only tested.
+- A picture's number chooses its rim by the remainder, and the next picture has another, even after
+  99,999 (`picture.stet`). That its grains are laid in that shape is only tested.
 - A sweep that's taken up from another's grains and progress has its grains, step, strokes and luck,
-  and is as near rest, with the brush lifted. A picture takes up only as many grains as it has, each
-  in its own color. Grains that are spelled for saving read back the same (`sweep.stet`,
-  `picture.stet`, `snapshot.stet`). The rest of the saved text, that a picture does take up its own
-  sweep, and that play then goes on alike, are only tested.
+  and is as near rest, with the brush lifted. A picture takes up a begun sweep at a step of its path
+  just if that has as many grains as the picture, each in its own color, with its own rim or with
+  petals. Grains that are spelled for saving read back the same (`sweep.stet`, `picture.stet`,
+  `snapshot.stet`). The rest of the saved text, that the petals are still those that old sweeps
+  have, and that play then goes on alike, are only tested.
 - Saving or removing a sweep writes only under that picture's own keys, and saving never removes a
   sweep (`saving.stet`). When to save, and which tab may, are only tested.
 - The list keeps the sweeps that it's given, latest first, and has each picture's best, by number
@@ -152,8 +155,11 @@ The claims take their geometry from `Spot.remoteness`, `is_on_tray`, `is_in_ring
   plays one picture on each of the eight paths at every lateness, in four. On a thin layer, at three
   latenesses on each path, such a player scatters only in the 20 steps before an inward turn.
 - That a player who holds from each inward turn until the bar gathers a whole picture in three
-  rounds, on time or six moments early or late. `stet test` plays pictures 7 and 12, and 8 on time,
-  and slow/bars.stet, which is run by hand, plays one on each of the eight paths.
+  rounds, on time or six moments early or late. `stet test` plays pictures 7 and 12, and 8 on
+  time. slow/bars.stet, which is run by hand, plays one on each of the eight paths.
+- The new rims' shapes, counts, colors, reach and grains, on one picture for each size of rim that
+  any number gives. Pictures with petals, and the insides of others, are compared with checksums
+  from before there were three rims. Pictures 1 to 12 lie still for a minute.
 - That a resumed sweep goes on grain for grain as if it had never been left, and that each way of
   leaving saves that very moment. So are two tabs, Back, full storage, damage, and room for ten.
 - The list's entries, images and field, by keyboard and by touch.
@@ -173,8 +179,9 @@ The claims take their geometry from `Spot.remoteness`, `is_on_tray`, `is_in_ring
 Speed was measured by hand, in Chromium: a sweep resumes in under a second, and a list of 14 sweeps
 and 300 bests opens in 0.2 seconds. A tab that was crashed by hand resumed too.
 
-The stream's banks and water were only checked by eye. The sound's switch is tested, and its levels
-were measured by hand, but nobody has listened to the sound.
+The stream's banks and water, and that the rims are easy to tell apart, were only checked by eye.
+The sound's switch is tested, and its levels were measured by hand, but nobody has listened to the
+sound.
 
 ## The code
 

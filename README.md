@@ -158,8 +158,8 @@ The claims take their geometry from `Spot.remoteness`, `is_on_tray`, `is_in_ring
   rounds, on time or six moments early or late. `stet test` plays pictures 7 and 12, and 8 on
   time. slow/bars.stet, which is run by hand, plays one on each of the eight paths.
 - The new rims' shapes, counts, colors, reach and grains, on one picture for each size of rim that
-  any number gives. Pictures with petals, and the insides of others, are compared with checksums
-  from before there were three rims. Pictures 1 to 12 lie still for a minute.
+  any number gives. Four pictures with petals, and the insides of seven others, are compared with
+  checksums from before there were three rims. Pictures 1 to 12 lie still for a minute.
 - That a resumed sweep goes on grain for grain as if it had never been left, and that each way of
   leaving saves that very moment. So are two tabs, Back, full storage, damage, and room for ten.
 - The list's entries, images and field, by keyboard and by touch.

@@ -80,67 +80,88 @@ no picture has the same rim as the next.
 
 **Proved**
 
-- A sweep starts with its picture's own grains and path. However it's changed after that, it keeps
-  the path and the number of grains of each color, and no grain leaves the tray (`picture.stet`,
-  `sweep.stet`, `sand.stet`, `grain.stet`). That the page opens on that sweep is only tested.
-- A picture's number chooses its rim by the remainder, and the next picture has another, even after
-  99,999 (`picture.stet`). That its grains are laid in that shape is only tested.
-- A sweep that's taken up from another's grains and progress has its grains, step, strokes and luck,
-  and is as near rest, with the brush lifted. A picture takes up a begun sweep at a step of its path
-  just if that has as many grains as the picture, each in its own color, with its own rim or with
-  petals. Grains that are spelled for saving read back the same (`sweep.stet`, `picture.stet`,
-  `snapshot.stet`). The rest of the saved text, that the petals are still those that old sweeps
-  have, and that play then goes on alike, are only tested.
-- Saving or removing a sweep writes only under that picture's own keys, and saving never removes a
-  sweep (`saving.stet`). When to save, and which tab may, are only tested.
-- The list keeps the sweeps that it's given, latest first, and has each picture's best, by number
-  (`listing.stet`). Finding the saved sweeps and their figures is only tested.
-- A step of the path has the bar just if it's 18 steps before an outward turn, on an inward stroke,
-  and an arrow just if it's earlier in that stroke (`marks.stet`). Drawing them is only tested.
-- A grain moves only if the lowered brush touches it, or if it's crowded off a pile onto a much
-  lower one close by. The brush touches nothing far from it, and while it's lifted, sand that isn't
-  piled up stays where it is (`sweep.stet`, `sand.stet`, `brush.stet`).
-- The load that decides whether the brush is full is a true count of the sand under and just before
-  it, outside the ring. It's counted by cells, so only a grain within four spots of that area's
-  bounds can be misjudged (`load.stet`, `sweep.stet`).
+The proofs are of the game's rules. What the page draws and says, and that it gives the rules the
+right picture, presses and result, are only tested. So is the geometry that the rules and their
+claims share: how far a spot is from the center, whether it's on the tray or in the ring, and how
+far ahead of the brush or to its side it lies.
+
+*The sand and the brush*
+
+- A sweep starts with its picture's own grains and path. The path and the number of grains of each
+  color never change, and no grain leaves the tray (`picture.stet`, `sweep.stet`, `sand.stet`,
+  `grain.stet`).
+- A grain moves only if the lowered brush touches it, or if it slides off a pile onto a much lower
+  one close by. The brush touches nothing far from it, and while it's lifted, sand that isn't piled
+  up stays where it is (`sweep.stet`, `sand.stet`, `brush.stet`).
+- Whether the brush is full goes by a count of the sand under and just before it, outside the ring.
+  Only a grain within four spots of that area's edge can be miscounted (`load.stet`, `sweep.stet`).
 - The brush takes one step in a moment, or four in a hurry. Each lowering is one stroke, and nothing
   else is (`sweep.stet`).
-- The advice calls for the brush to be down in the 20 steps before it turns inward, and then just
-  while it will head inward for another 20 steps, or 27 once it's inside the ring. But with no
-  strays and the brush lifted, it says only that every grain is in the heap (`advice.stet`). Its
-  words, and that the longer warning falls on just the turns at the center, are only tested.
-- The tally of strays, and of each color in the heap, is a true count. The strays that are listed
-  for circling are all of them once there are 150 or fewer, and none until then (`tally.stet`,
-  `sweep.stet`).
-- Each listed stray lies within one of the circles that are chosen, and each of those is centered on
-  a stray (`brush_art.stet`). Drawing them is only tested.
-- A pouring has just the heap of the sand that it's given, color for color (`pouring.stet`).
+- A picture's number chooses its rim by the remainder, and the next picture has another, even after
+  99,999 (`picture.stet`). That its grains are laid in that shape is only tested.
+
+*Guidance*
+
+- An inward stroke has a gold bar 18 steps before it turns outward, and arrows until then. There are
+  no other bars or arrows (`marks.stet`).
+- The advice is to hold from 20 steps before an inward turn until 20 steps before the outward one,
+  or 27 if the brush is inside the ring, and at no other time. With no strays and the brush lifted,
+  it's that every grain is in the heap (`advice.stet`). That's true of that moment only: a heap
+  that's still slumping can put a few grains back over the ring.
+- Once there are 150 strays or fewer, each lies within a circle, and each circle is centered on a
+  stray. With more, there are no circles (`sweep.stet`, `brush_art.stet`).
+
+*Results*
+
+- The counts of strays, and of each color in the heap, are true (`tally.stet`, `sweep.stet`).
+- The stream gets just the heap, color for color (`pouring.stet`).
 - Recording a result keeps the better of it and the picture's best: the fewest strays, and then the
   fewest strokes. No other picture's best is changed or added (`scores.stet`).
-- Nothing in the page moves a grain except by the moments of a sweep. Only the code behind the
-  buttons and the field that pour, start over or open a picture can pour the heap, record a result
-  or lay a sweep. Pouring, recording and starting over wait for a yes, and so does opening a picture
-  unless `saving.save` says that the sweep can be left. What it says is only tested. Only pouring
-  records a best. A saved sweep is removed only after a yes, or by the code that drops an unreadable
-  one as its picture opens. Nothing but those, saving and the sound's switch writes to storage. Only
-  the code for a moment, a question, the list or a new picture can use up or drop a tap (`app.stet`).
+- "My pictures" has every sweep that's found, last brushed first, and each picture's best, by number
+  (`listing.stet`). Finding the saved sweeps and their figures is only tested.
 
-That last one is about which code may call which. It wouldn't see a timer that was put inside those
-buttons' code, or code that swapped the whole game for a saved copy or for `opening_game` again. The
-tests of the page, below, look for those. No claim says what the page draws or shows.
+*Saving*
 
-The claims take their geometry from `Spot.remoteness`, `is_on_tray`, `is_in_ring`, `Pose.ahead` and
-`Pose.aside`, which the code uses too. Those are only tested.
+That a sweep really is saved, whole and in time, is only tested. So are which tab may save, and
+noticing that a save has failed. These parts are proved:
+
+- Grains that are written as text read back the same (`snapshot.stet`). The rest of a saved sweep's
+  text is only tested.
+- Resuming keeps the grains, the brush's place, the strokes and all else that decides how the sand
+  will move, with the brush lifted (`sweep.stet`). That play then goes on alike is only tested.
+- A picture accepts a begun sweep just if the brush is on its path and the grains match its own in
+  number and color, with its own rim or with petals (`picture.stet`). That the petals are still
+  those that old sweeps have is only tested.
+- Saving or removing one picture's sweep leaves the other pictures' sweeps and the bests alone.
+  Saving never deletes a sweep (`saving.stet`), but it can replace one of the same picture that
+  another tab saved, even one that's further along.
+
+*What the page may do* (`app.stet`)
+
+- It moves a grain only by the rules above, a moment at a time.
+- Only the buttons and the number field can pour, start over or open another picture. Pouring and
+  starting over wait for a yes. So does leaving a picture, unless saving reports nothing to lose.
+- Only pouring records a best. Nothing writes to storage but saving or removing a sweep, pouring and
+  the sound's switch.
+- A saved sweep is removed only after a yes, or as unreadable when its picture opens. That it's the
+  right picture's, and that a good sweep is never taken for unreadable, are only tested.
+- Outside the code that hears presses, only a moment, a question, the list or a new picture can use
+  up or drop a tap. That no tap is lost within that code (`holds.stet`) is only tested.
+
+These five limit which code may call which, and not all that the permitted code does. They wouldn't
+see a timer inside a button's code, the pour button or the sound's switch writing over a sweep or
+the bests, or the whole game being swapped for an earlier copy. Only the tests look for those.
 
 **Checked on every call, by a check that's proved**
 
 - The brush's path is an unbroken loop that passes over every spot of the tray, and does so on an
   inward stroke wherever that's outside the ring (`path.stet`). A path is checked as each picture is
   laid. That all eight of the page's paths pass is tested.
-- A pushed grain lands close by, and ahead of the brush. An outward brush never pushes it nearer the
-  center. An inward one with up to 3,000 grains never pushes it further from the center or past its
-  own edges, and one with more pushes it toward the nearer edge (`strokes.stet`). A push that would
-  break this is dropped, and the grain stays.
+- A grain that the brush pushes lands ahead of it, at most 80 spots across and 80 up or down from
+  where it lay. An outward brush never pushes it nearer the center. An inward one with up to 3,000
+  grains never pushes it further from the center or past the brush's edges, and one with more pushes
+  it toward the nearer edge (`strokes.stet`). A push that would break this is dropped, and the grain
+  stays.
 
 **Only tested**
 
@@ -156,7 +177,9 @@ The claims take their geometry from `Spot.remoteness`, `is_on_tray`, `is_in_ring
   latenesses on each path, such a player scatters only in the 20 steps before an inward turn.
 - That a player who holds from each inward turn until the bar gathers a whole picture in three
   rounds, on time or six moments early or late. `stet test` plays pictures 7 and 12, and 8 on
-  time. slow/bars.stet, which is run by hand, plays one on each of the eight paths.
+  time. slow/bars.stet, which is run by hand, plays one on each of the eight paths. These games, and
+  those by the advice, stop at the first moment with no strays, before the heap has come to rest.
+- That the advice's longer warning falls on just the turns at the center.
 - The new rims' shapes, counts, colors, reach and grains, on one picture for each size of rim that
   any number gives. Four pictures with petals, and the insides of seven others, are compared with
   checksums from before there were three rims. Pictures 1 to 12 lie still for a minute.

@@ -66,3 +66,79 @@ Each was seen. README.md or a ticket allows it, or doesn't say, but it could hur
   95,195 grains. Every one was finished.
 
 I didn't try another browser or a real phone, and didn't listen to the sound.
+
+## 2027-01-09, a second review, of commit 7cb3e7b
+
+This looked where the review above didn't. It found one very small bug, which loses no sand, stroke
+or result, and six things for the owner to decide. The code hasn't changed, so the findings above
+still stand.
+
+### Bugs
+
+**1. Back can replace the saved sweep with an older one, whose brush is somewhere else.**
+
+- *Input.* On `?picture=61` in Chromium, hold Space briefly, and wait for the sand to rest. In the
+  same tab, go to the page's bare address, which resumes picture 61. Let the brush glide for ten
+  seconds, and press Back.
+- *Right answer.* The brush goes on from where it was last left, just past step 892. README.md says
+  that opening a picture by any route resumes it "exactly as if you had lifted the brush and never
+  left".
+- *What it did.* It said "Carrying on where you left off.", but went on from where the first page
+  was left, at about step 212. The saved step went from 892 back to 288. Strokes that were made on
+  the later page were kept, when I tried that.
+
+### For the owner to decide
+
+Each was seen. README.md or a ticket allows it, or doesn't say, but it could hurt a player.
+
+1. **Should the advice allow for Hurry?** In a hurry, its third of a second's warning is a twelfth,
+   and nothing says so. On picture 7, hold → throughout, and follow the advice 0.2 seconds late. The
+   strays stop at 8,577 in the third round, and are the same in the tenth. Pictures 1 and 12 stop at
+   417 and 1,189. At 0.3 seconds late, picture 7 stops at 47,135, and none of the four figures is
+   finished. The ticket's times are for the unhurried pace, but README.md offers Hurry with no
+   warning, and waiting for the next arrows is just when a player would use it.
+2. **Is the hearts path, which a quarter of the pictures have, meant to be this unforgiving?**
+   - Follow the advice steadily 0.35 seconds late, just past the promised 0.3. Pictures 3, 6, 9, 12
+     and 19 end every round from the third to the tenth with 18 to 41 strays. At 0.4 seconds,
+     picture 12 still has 144 after sixteen rounds. The other three figures finish at both.
+   - Begin picture 12 badly, and then follow the advice at once. After one round with the brush held
+     down, it takes 7 more to finish for good. After one round of outward strokes it takes 14, or 28
+     minutes. A player who's three moments late takes 2.5 rounds from either start.
+3. **Should a player be able to make room without leaving the unsaved sweep?** Tap once on each of
+   pictures 1 to 14, and storage is full. Picture 15 says "This sweep isn't being saved.", but not
+   why. The list can't remove a sweep, and opening one to start it over means giving up picture 15.
+   Doing that in a second tab works, but nothing suggests it.
+4. **Should a double click on a question's answer make a stroke?** It's like item 4 above. At 1280
+   by 800, a double click on "Keep sweeping" took 1 stroke to 2. One on "Start again" gave a picture
+   that was already begun, with 1 stroke and 82,722 strays in place of 82,705.
+5. **Is it acceptable for a slow device to drop to half speed while the brush is down?** With
+   Chromium's processor slowed four times, the lifted brush had 60 frames and 59 steps a second, and
+   the lowered one 10 frames and 30 steps. So its pace changes at every press and release.
+6. **Should the tray keep its colors in a high-contrast theme?** With forced colors, the tray, the
+   heap's bars and the bar that shows how full the brush is all vanish. In a light theme, the pale
+   sand lies on white.
+
+Two more are only variants of known limits. Ending Chromium by SIGTERM, as a shutdown may, resumed
+with 5 of 13 strokes. And a best that can't be saved in full storage gets a warning, but isn't saved
+once there's room again, so a reload loses it.
+
+### What else I tried, and found right
+
+- **About 100 more whole games, on the rules.** From a tray that had been scattered for three
+  rounds, a player who's 0.3 seconds late finished on all eight paths. So did one whose lateness
+  varied from 0 to 0.3 seconds, or from 0.2 to 0.4, on each of the four figures. One who goes by the
+  bars 0.2 seconds late finished three figures, and was left with 2 strays on picture 7.
+- **Whole games in the built page,** reading its advice, with frames supplied by a script. Picture
+  12 was finished 0.3 seconds late at 30 and at 20 frames a second. For picture 7 in item 1, and
+  picture 12 at 0.35 seconds, the page's strays were the rules' in every round that I compared.
+- **Saving:** quitting the browser or closing its tab with the brush down, a frozen tab, Back to a
+  poured picture or an open question or an unsaved sweep, two windows pouring by turns, and going
+  offline.
+- **Controls:** Space after each change of focus, the arrow keys and spaces in the number field, a
+  press that's dragged off its button or the tray, and turning a phone's screen during a stroke.
+- **The sound, by measuring its output.** It's silent when it's off, when the tab is hidden and
+  during a question, and its loudest reading was under a fifth of full scale.
+- **Size and looks:** a list of 3,000 bests, memory over 120 pictures and 60 pourings, the three
+  rims and the last strays' circles at a phone's size, and phones on their side.
+
+I didn't try another browser, a real phone or a screen reader, and didn't listen to the sound.

@@ -1,5 +1,6 @@
 // Steps that the page tests share.
 import test_tabs { BrowserTab, TestColor, becomes_true, css, open_blank_tab, wait }
+import ./snapshot { Head }
 
 // Twenty frames a second keeps the game at its full speed, and makes a test cheaper.
 pub fn open_picture(number: Int) -> BrowserTab {
@@ -41,12 +42,21 @@ pub fn make_first_stroke() -> BrowserTab {
   tab
 }
 
+pub const carrying_on = "Carrying on where you left off."
+
 pub fn tap_and_wait(tab: BrowserTab) {
   tab.press("space")
   wait(1s)
 }
 
 pub fn score(tab: BrowserTab) -> List<Int> { numbers(tab, ".strays, .strokes") }
+
+// The head of picture 7's saved sweep, with the brush where a new page would find it.
+pub fn stored_head(tab: BrowserTab) -> Head? {
+  whole = try snapshot.head_of(try tab.stored(:local, "sweep/7"))
+  glide = snapshot.head_of(tab.stored(:local, "glide/7") else "") else return whole
+  if glide.is_glide_of(whole) { glide } else { whole }
+}
 
 pub fn entries(tab: BrowserTab, part: Str) -> List<Text> { tab.texts(css(".{part} li")) }
 

@@ -1,14 +1,13 @@
 import test_tabs { BrowserTab, css, open_blank_tab, wait }
 import ./picture { stroke_on_petals }
 import ./player {
-  glide_for, hold_for, is_lowered, make_first_stroke, notices, numbers, open_exactly, pour, score,
+  carrying_on, glide_for, hold_for, is_lowered, make_first_stroke, notices, numbers, open_exactly, pour, score,
   tap_and_wait,
 }
 import ./snapshot { first_stroke, play, text_of }
 
 with test_tabs
 
-const carrying_on = "Carrying on where you left off."
 const not_saved = "This sweep isn't being saved."
 
 fn stored(tab: BrowserTab, number: Int) -> Text { tab.stored(:local, "sweep/{number}") else "" }

@@ -1,4 +1,5 @@
 // Several tabs on one picture.
+import random
 import test_tabs { BrowserTab, css, wait }
 import ./player {
   carrying_on, entries, glide_for, is_lowered, make_first_stroke, notices, open_exactly, pour,
@@ -77,4 +78,74 @@ test "once the saved sweep is poured, no tab is behind" {
   expect stored_head(first) is none
   tap_and_wait(first)
   expect not first.is_visible(question) and stored_head(first)?.progress.strokes == 2
+}
+
+// A sweep in the player's terms: the number of each tap that's in it.
+type Work = List<Int>
+
+// `seen` is the saved sweep as the tab opened the picture or last saved.
+type Player { tab: BrowserTab, tray: Work = [], seen: Work = [] }
+
+fn Player.is_behind(self, saved: Work) -> Bool { not saved.is_empty() and saved != @seen }
+fn Player.open(edit self, saved: Work) { (@tray, @seen) = (copy saved, copy saved) }
+
+type Deed = tap | tap_and_carry_on | pour | start_over | reload | look_away | visit_another
+
+test "whatever is done in whichever tab, later work goes only by a yes to starting over" {
+  set_time_limit(15m)
+  var rng = random.new(each(1..=3)), saved: Work = []
+  var players = List.filled_by(3, _ => Player { tab: open_exactly("/?picture=7") })
+  for turn in 0..30 {
+    edit player = players[rng.below(players.size)]
+    (tab, is_behind) = (player.tab, player.is_behind(saved))
+    before = stored_head(tab)?.brushing
+    deed = if rng.below(3) == 0 { Deed.tap } else { Deed.all[rng.below(Deed.all.size)] }
+    match deed {
+      :tap | :tap_and_carry_on => {
+        tab.press("space")
+        glide_for(3)
+        expect tab.is_visible(question) == is_behind
+        if not is_behind {
+          player.tray.push(turn)
+          (saved, player.seen) = (copy player.tray, copy player.tray)
+          glide_for(3)
+        } else if deed == :tap {
+          tab.click("Not now")
+        } else {
+          tab.click("Carry on")
+          player.open(saved)
+        }
+      }
+      :pour => {
+        pour(tab)
+        tab.click("Sweep it again")
+        if not is_behind { saved = [] }
+        player.open(saved)
+      }
+      :start_over => {
+        if player.tray.is_empty() { continue }
+        tab.click("Start over")
+        tab.click("Start again")
+        saved = []
+        player.open(saved)
+      }
+      :reload => {
+        tab.reload()
+        player.open(saved)
+      }
+      :look_away => {
+        tab.hide()
+        tab.show()
+      }
+      :visit_another => {
+        tab.click("New picture")
+        tab.visit("/?picture=7")
+        player.open(saved)
+      }
+    }
+
+    expect players.all(one => score(one.tab)[1] == one.tray.size)
+    expect (stored_head(tab)?.progress.strokes else 0) == saved.size
+    if is_behind and deed != :start_over { expect stored_head(tab)?.brushing == before }
+  }
 }

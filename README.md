@@ -49,16 +49,21 @@ no picture has the same rim as the next.
 
 ## Putting a picture down
 
-- **A sweep is saved** in the browser from its first stroke: twice a second, and at the very moment
-  of a reload, a question, another picture, or hiding or closing the tab. Nothing asks before a
-  saved sweep is left.
+- **A sweep is saved** in the browser from its first stroke: as each stroke begins, twice a second,
+  and at the very moment of a reload, a question, another picture, or hiding or closing the tab.
+  Nothing asks before a saved sweep is left.
 - **Opening its picture** by any route resumes it, exactly as if you had lifted the brush and never
   left. An address that names no picture opens the saved sweep that was last brushed, or else a
   random picture.
-- **Pouring or "Start over"** removes the picture's saved sweep, whichever tab saved it. Only
-  pouring records a best.
+- **Pouring or "Start over"** removes the picture's saved sweep, whichever tab saved it, except
+  that pouring in a tab that's behind leaves it alone. Only pouring records a best.
 - **Two tabs** on one picture each play their own sweep, and only the one whose brush was last down
   saves. It's still that tab after a reload. A tab that's merely open writes nothing.
+- **A tab is behind** when the saved sweep was brushed in another tab since this one opened the
+  picture or last saved. With no saved sweep, or a damaged one, no tab is behind. Such a tab brushes
+  no sand and saves nothing. A press, or a hold that's under way, asks "Carry on from the other
+  tab?", and a yes opens the picture again, with whatever is saved by then. So no tab replaces or
+  removes later work, short of a yes to starting over.
 - **If a save fails,** the page says so, keeps trying, and asks before the sweep is left. Nothing is
   thrown out to make room.
 - **A saved sweep that's damaged,** or isn't its picture's sand, is dropped when that picture is

@@ -41,7 +41,12 @@ claim never uses holds.lift_brush except [session.ask, session.open_list, sessio
 // There's no time limit. Only the player's buttons can replace a sweep or offer to end it.
 claim never uses Sweep.new except [session.opening_game, session.lay]
 claim never uses Sweep.resumed except [session.opening_game, session.lay]
-claim never uses session.lay except [session.offer_picture, session.offer_to_start_over]
+
+claim never uses session.lay except [
+  session.offer_picture,
+  session.offer_to_start_over,
+  session.offer_to_carry_on,
+]
 
 claim never uses session.offer_picture except [
   SweepingChoices,
@@ -69,8 +74,13 @@ claim never uses Storage.set except [
 claim never uses saving.take_turn except [session.glide]
 claim never uses saving.begin except [session.begin_saving, session.lay]
 
+// A tab that's behind neither brushes its sand nor gets the turn.
+claim before Sweep.advance(_, hand) { hand != :lowering or saving.is_behind returned false }
+claim before saving.take_turn(_) { saving.is_behind returned false }
+
 // A saved sweep is removed only after a yes, or as its picture opens without it.
-claim never uses saving.remove except [session.end_sweeping, session.start_over, saving.begin]
+claim never uses saving.remove except [saving.finish, session.start_over, saving.begin]
+claim never uses saving.finish except [session.end_sweeping]
 claim before session.end_sweeping() { dialog.confirm returned true }
 claim before session.start_over() { dialog.confirm returned true }
 

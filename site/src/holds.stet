@@ -65,7 +65,9 @@ task release_on_leaving {
   }
 }
 
-// A button that acts for as long as it's held, by a pointer or by Enter.
+// A button that acts for as long as it's held, by a pointer or by Enter. A press can open a
+// question, so here and on the tray, a finger that lifts mustn't click whatever is under it by
+// then.
 pub view HoldButton(asked: Hand, children: view(), ...button) {
   <button
     ...
@@ -75,6 +77,7 @@ pub view HoldButton(asked: Hand, children: view(), ...button) {
     on.pointermove={}
     on.pointerup={release_pointer(event)}
     on.pointercancel={release_pointer(event)}
+    on.touchend.prevent={}
     on.contextmenu.prevent={}
     on.keydown.enter={press_key(event, asked)}
   >

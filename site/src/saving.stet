@@ -11,11 +11,12 @@ import ./tally { Tally }
 // This outlasts a reload, after which it's still the tab whose brush was last down.
 var tab_name = Storage.get(:session, "tab") else page.uuid()
 
-// The right to save, which a tab gets by lowering its brush. It lasts while the saved sweep is
-// still the one that it `found` then, or has written since.
-type Turn { brushing: Brushing, found: Brushing? }
+// The saved sweep that the one on the tray goes on from: as this tab opened it, or last saved it.
+var known: Brushing? = none
 
-var turn: Turn? = none
+// The right to save, which a tab gets by lowering its brush. It lasts while the saved sweep is
+// still the known one.
+var turn: Brushing? = none
 
 // The time of the latest brushing. It never goes back, even if the device's clock does.
 var latest_ms = 0
@@ -75,11 +76,11 @@ pub fn resumed(picture: Picture) -> Sweep? {
 // A sweep has just been laid on the tray, either resumed or, if that couldn't be done, fresh.
 pub fn begin(number: Number, is_resumed: Bool) {
   forget_turn()
+  @known = if is_resumed { saved_head(number)?.brushing } else { none }
   @latest_ms = saved_numbers().filter_map(other => saved_head(other)?.brushing.at_ms).max() else 0
   if is_resumed {
     @opening = :resumed
-    brushing = saved_head(number)?.brushing else return
-    if brushing.tab == @tab_name { @turn = Turn { brushing, found: brushing } }
+    if @known?.tab == @tab_name { @turn = @known }
   } else if Storage.get(:local, key_of(number)) is not none {
     remove(number)
     @opening = :unreadable
@@ -88,14 +89,21 @@ pub fn begin(number: Number, is_resumed: Bool) {
 
 fn forget_turn() { (@turn, @has_failed, @opening) = (none, false, none) }
 
-// The brush has just been down. Returns whether this tab has only now taken the turn.
+// Whether another tab has brushed the saved sweep since this one opened it or last saved. A tab's
+// name can't tell, since a copy of a tab has the same one. A damaged sweep counts as none.
+pub fn is_behind(number: Number) -> Bool {
+  found = saved_head(number) else return false
+  found.brushing != @known and load(number) is not none
+}
+
+// The brush is down, in a tab that isn't behind. Returns whether it has only now taken the turn.
 pub fn take_turn(number: Number) -> Bool {
   claim before Storage.set(area, _, _) { area == :session }
 
   found = saved_head(number)?.brushing
-  is_new = @turn is none or @turn?.found != found
+  is_new = @turn is none or @known != found
   @latest_ms = max(Clock.now().ms(), @latest_ms + 1)
-  @turn = Turn { brushing: Brushing { tab: @tab_name, at_ms: @latest_ms }, found }
+  (@turn, @known) = (Brushing { tab: @tab_name, at_ms: @latest_ms }, found)
   @opening = none
   if is_new { _ = Storage.set(:session, "tab", @tab_name) }
   is_new
@@ -110,17 +118,22 @@ pub fn save(number: Number, progress: Progress, with_sand: fn(Head) -> Text) -> 
   }
 
   found = saved_head(number)
-  if @turn?.found != found?.brushing { @turn = none }
-  if @turn is some(turn) {
-    head = Head { number, brushing: turn.brushing, progress }
+  if @known != found?.brushing { @turn = none }
+  if @turn is some(brushing) {
+    head = Head { number, brushing, progress }
     has_glided = found is some(before) and head.is_glide_of(before) and store_glide(head, before)
     @has_failed = not (has_glided or store_whole(number, with_sand(head)))
-    if not @has_failed {
-      @turn = Turn { brushing: head.brushing, found: head.brushing }
-    }
+    if not @has_failed { @known = head.brushing }
   }
 
   not @has_failed
+}
+
+// The sweep on the tray has been poured. The saved one goes with it, unless that's later work.
+pub fn finish(number: Number) {
+  claim before remove(removed) { is_behind(removed) returned false }
+
+  if is_behind(number) { forget_turn() } else { remove(number) }
 }
 
 pub fn remove(number: Number) {

@@ -1,8 +1,8 @@
 import test_tabs { BrowserTab, css, open_blank_tab, wait }
 import ./picture { stroke_on_petals }
 import ./player {
-  carrying_on, glide_for, hold_for, is_lowered, make_first_stroke, notices, numbers, open_exactly, pour, score,
-  tap_and_wait,
+  carrying_on, glide_for, hold_for, is_lowered, make_first_stroke, notices, numbers, open_exactly,
+  pour, score, tap_and_wait,
 }
 import ./snapshot { first_stroke, play, text_of }
 
@@ -262,24 +262,6 @@ test "a tab that's left open doesn't undo another's stroke, or bring back what i
   third = open_exactly("/?picture=7")
   expect if is_poured { score(third) == [82705, 0] } else { score(third)[1] == 2 }
   expect third.browser_messages() == []
-}
-
-test "of two brushes that are down together, the one that's lifted last is saved" {
-  set_time_limit(5m)
-  (first, second) = (open_exactly("/?picture=7"), open_exactly("/?picture=7"))
-  tap_and_wait(second)
-  first.key_down("space")
-  second.key_down("space")
-  glide_for(6)
-  (early, late) = if each(true, false) { (first, second) } else { (second, first) }
-  early.key_up("space")
-  glide_for(3)
-  late.key_up("space")
-  glide_for(3)
-  late.hide()
-  wait(1s)
-  early.close()
-  expect score(open_exactly("/?picture=7")) == score(late)
 }
 
 test "a tab whose save failed doesn't try again over another tab's later work" {

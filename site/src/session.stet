@@ -121,6 +121,15 @@ fn start_over() {
   lay(@picture)
 }
 
+action offer_to_carry_on() {
+  skip if running
+
+  detail = "This picture has been swept there meanwhile. The sand on this tray won't be kept."
+  if await ask("Carry on from the other tab?", detail, "Carry on", decline: "Not now") {
+    lay(@picture)
+  }
+}
+
 pub action offer_to_pour() {
   skip if running
 
@@ -135,10 +144,10 @@ pub action offer_to_pour() {
 }
 
 // The brush is lifted first, so that the game goes on afterward only from a new press.
-fn ask(question: Str, detail: Str, accept: Str) -> Bool {
+fn ask(question: Str, detail: Str, accept: Str, decline: Str = "Keep sweeping") -> Bool {
   holds.lift_brush()
   _ = save()
-  is_yes = await dialog.confirm(question, detail: detail, accept: accept, decline: "Keep sweeping")
+  is_yes = await dialog.confirm(question, detail: detail, accept: accept, decline: decline)
 
   // The dialog should keep every press from the page, but a tap that gets past it isn't kept.
   holds.drop_tap()
@@ -170,12 +179,16 @@ fn end_sweeping() {
   (number, score) = (@picture.number, Score { strays: @game.tally.strays, strokes: @game.strokes })
 
   // This comes first, since it makes room for the result.
-  saving.remove(number)
+  saving.finish(number)
   @bests.change(it => it.record(number, score))
 }
 
 fn is_asking() -> Bool {
-  @is_listing or offer_to_pour.running or offer_picture.running or offer_to_start_over.running
+  @is_listing
+    or offer_to_pour.running
+    or offer_picture.running
+    or offer_to_start_over.running
+    or offer_to_carry_on.running
 }
 
 // Everything waits while a question is open, so that the figures in it stay true.
@@ -197,13 +210,24 @@ task pass_time {
 
 fn glide(moments: F64) {
   @part_moment += moments
-  var was_down = false
+  strokes = @game.strokes
+  var is_turn_new = false
   while @part_moment >= 1.0 {
-    @game.advance(holds.take_hand())
+    hand = holds.take_hand()
+    if hand == :lowering {
+      if saving.is_behind(@picture.number) {
+        @part_moment = 0.0
+        offer_to_carry_on()
+        return
+      }
+
+      if saving.take_turn(@picture.number) { is_turn_new = true }
+    }
+
+    @game.advance(hand)
     @part_moment -= 1.0
-    if @game.hand == :lowering { was_down = true }
   }
 
-  // Saving at once is what tells another tab that its turn is over.
-  if was_down and saving.take_turn(@picture.number) { _ = save() }
+  // Saving at once is what tells another tab that it's behind.
+  if is_turn_new or @game.strokes > strokes { _ = save() }
 }

@@ -23,6 +23,7 @@ pub view Tray() {
     on.pointermove={}
     on.pointerup={holds.release_pointer(event)}
     on.pointercancel={holds.release_pointer(event)}
+    on.touchend.prevent={}
     on.contextmenu.prevent={}
   >
     <canvas

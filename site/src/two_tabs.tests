@@ -1,10 +1,11 @@
 // Several tabs on one picture.
 import random
-import test_tabs { BrowserTab, css, wait }
+import test_tabs { BrowserTab, css, open_blank_tab, wait }
 import ./player {
   carrying_on, entries, glide_for, is_lowered, make_first_stroke, notices, open_exactly, pour,
   score, stored_head, tap_and_wait,
 }
+import ./snapshot { first_stroke, play, text_of }
 
 with test_tabs
 
@@ -80,6 +81,91 @@ test "once the saved sweep is poured, no tab is behind" {
   expect not first.is_visible(question) and stored_head(first)?.progress.strokes == 2
 }
 
+test "a hold that's under way asks as soon as another tab has brushed, and moves no more sand" {
+  set_time_limit(5m)
+  first = open_exactly("/?picture=7")
+  first.key_down("space")
+  glide_for(3)
+
+  // This is the sweep with one stroke more, as another tab would save it between two frames.
+  var later = first_stroke()
+  play(edit later, [(:lifting, 1), (:lowering, 1)])
+  before = score(first)
+  first.store(:local, "sweep/7", text_of(7, later))
+  wait(1s)
+  expect first.is_visible(question) and score(first) == before and not is_lowered(first)
+
+  // The key that's still down answers nothing.
+  first.key_repeat("space")
+  first.key_up("space")
+  first.click("Not now")
+  wait(1s)
+  first.reload()
+  expect score(first) == [later.tally.strays, 2] and first.browser_messages() == []
+}
+
+test "of two brushes that go down together, one sweeps and is saved, and the other tab asks" {
+  set_time_limit(5m)
+  (first, second) = (open_exactly("/?picture=7"), open_exactly("/?picture=7"))
+  first.key_down("space")
+  second.key_down("space")
+  glide_for(6)
+  (asked, sweeping) = if first.is_visible(question) { (first, second) } else { (second, first) }
+  expect asked.is_visible(question) and score(asked) == [82705, 0]
+  expect not sweeping.is_visible(question) and score(sweeping)[1] == 1
+
+  (early, late) = if each(true, false) { (first, second) } else { (second, first) }
+  early.key_up("space")
+  glide_for(3)
+  late.key_up("space")
+  sweeping.hide()
+  asked.close()
+  expect score(open_exactly("/?picture=7")) == score(sweeping)
+}
+
+test "the finger that brings up the question doesn't answer it by lifting" {
+  set_time_limit(5m)
+  tab = open_blank_tab()
+  tab.add_touch_screen()
+  tab.set_frame_rate(10)
+  tab.resize(390, 800)
+  tab.visit("/?picture=7")
+  tab.store(:local, "sweep/7", text_of(7, first_stroke()))
+  tab.press("space")
+  glide_for(3)
+  answer = tab.bounding_box("Carry on")
+  tab.press("escape")
+  wait(1s)
+
+  box = tab.bounding_box(css(".tray"))
+  tab.finger_down(css(".tray"), answer.x + 9.0 - box.x, answer.y + 9.0 - box.y)
+  glide_for(3)
+  tab.finger_up()
+  glide_for(3)
+  expect tab.is_visible(question) and score(tab) == [82705, 0]
+}
+
+test "a stroke puts another tab behind from its first frame, between two regular saves" {
+  set_time_limit(5m)
+  first = open_exactly("/?picture=7")
+  tap_and_wait(first)
+  second = open_exactly("/?picture=7")
+  second.click("Pour into the stream")
+  glide_for(each(3, 6))
+  first.press("space")
+  glide_for(3)
+  second.click("Pour")
+  expect stored_head(second)?.progress.strokes == 2
+}
+
+test "a damaged sweep puts no tab behind" {
+  set_time_limit(120s)
+  tab = open_exactly("/?picture=7")
+  tab.store(:local, "sweep/7", text_of(7, first_stroke())[..1000])
+  tap_and_wait(tab)
+  expect not tab.is_visible(question) and score(open_exactly("/?picture=7")) == score(tab)
+}
+
 // A sweep in the player's terms: the number of each tap that's in it.
 type Work = List<Int>
 
@@ -108,7 +194,6 @@ test "whatever is done in whichever tab, later work goes only by a yes to starti
         if not is_behind {
           player.tray.push(turn)
           (saved, player.seen) = (copy player.tray, copy player.tray)
-          glide_for(3)
         } else if deed == :tap {
           tab.click("Not now")
         } else {

@@ -107,3 +107,9 @@ test "a follower gathers the whole of picture 12 in four rounds at once, or thre
   var follower = Follower(moments_late)
   expect follower.finishes(Picture(12).sweep(), rounds)
 }
+
+test "a follower who holds Hurry gathers all of picture 7 in three rounds, 0.2 seconds late" {
+  set_time_limit(15m)
+  var follower = Follower(12, resting: :hurrying)
+  expect follower.finishes(Picture(7).sweep(), 3)
+}

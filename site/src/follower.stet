@@ -3,19 +3,20 @@ import ./advice { advice_for }
 import ./marks { mark_at }
 import ./sweep { Hand, Sweep }
 
-// Someone who does what the page says, always this many moments after it says so.
-pub type Follower { plans: Deque<Hand> }
+// Someone who does what the page says, always this many moments after it says so. `resting`
+// is their hand while the brush is up, which is `:hurrying` if they hold Hurry throughout.
+pub type Follower { plans: Deque<Hand>, resting: Hand }
 
-pub fn Follower.new(moments_late: Size) -> Follower {
+pub fn Follower.new(moments_late: Size, resting: Hand = :lifting) -> Follower {
   var plans = Deque<Hand>()
-  for _ in 0..moments_late { plans.push_back(:lifting) }
-  Follower { plans }
+  for _ in 0..moments_late { plans.push_back(resting) }
+  Follower { plans, resting }
 }
 
 pub fn Follower.play_moment(edit self, edit game: Sweep) {
   words = advice_for(game, game.hand).words
   is_holding = words.contains("Hold") or (game.hand == :lowering and not words.ends_with("Let go."))
-  @plans.push_back(if is_holding { :lowering } else { :lifting })
+  @plans.push_back(if is_holding { :lowering } else { @resting })
   game.advance(@plans.pop_front() else panic("a plan was just made"))
 }
 

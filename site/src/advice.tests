@@ -1,7 +1,10 @@
+import random
 import ./figures { Figure }
 import ./follower { Follower }
+import ./grain { Grain }
 import ./picture { Picture }
 import ./sweep { dusting, rim, sweep_of }
+import ./tray { Spot }
 
 // What the page says from step 0 on, as the step at which each saying begins. Spilling counts as
 // gathering here.
@@ -76,6 +79,25 @@ test "on every path, the warning is 27 steps before a turn at the center and 20 
   }
 
   expect centers == 19
+}
+
+test "on every path, the call before an inward turn lasts 20 moments, however Hurry is used" {
+  (figure, is_clockwise) = (each(Figure.all), each(true, false))
+  var game =
+    sweep_of([Grain(:pale, Spot { x: 200, y: 0 })], figure: figure, is_clockwise: is_clockwise)
+  var rng = random.new(1), moments_warned = 0, warnings = 0
+  share_hurried = each(0.0, 0.5, 0.9, 1.0)
+  for _ in 0..game.path.poses.size {
+    game.advance(if rng.float() < share_hurried { :hurrying } else { :lifting })
+    if advice_for(game, game.hand) == :ready {
+      moments_warned += 1
+    } else if moments_warned > 0 {
+      expect moments_warned == 20
+      (moments_warned, warnings) = (0, warnings + 1)
+    }
+  }
+
+  expect warnings >= 19
 }
 
 test "a follower gathers a thin layer and the rim, and scatters only just before an inward turn" {

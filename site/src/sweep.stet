@@ -116,6 +116,15 @@ fn Sweep.lowered(self) -> Pose? {
   if @hand == :lowering { @pose() } else { none }
 }
 
+spec fn heads_in(path: Path, step: Int) -> Bool {
+  path.poses[step.floor_mod(path.poses.size)].is_inward()
+}
+
+// Whether this is one of the 20 steps before an inward turn, where the page warns of it.
+spec fn is_turn_coming(path: Path, step: Int) -> Bool {
+  not heads_in(path, step) and any later in step + 1..=step + 20 { heads_in(path, later) }
+}
+
 // Lets a moment pass.
 pub fn Sweep.advance(edit self, hand: Hand) {
   spec before = old @sand.grains
@@ -123,6 +132,11 @@ pub fn Sweep.advance(edit self, hand: Hand) {
 
   // The brush takes one step, or four in a hurry, and goes round for ever.
   claim @step == (old @step + if hand == :hurrying { 4 } else { 1 }) % @path.poses.size
+
+  // It never skips a step of the warning before an inward turn, which so lasts its 20 moments.
+  claim every skipped in 1..(@step - old @step).floor_mod(@path.poses.size) {
+    not is_turn_coming(@path, old @step + skipped)
+  }
 
   // Each lowering is one stroke, however long it's held, and nothing else is.
   claim @strokes == old @strokes + Int(hand == :lowering and old @hand != :lowering)

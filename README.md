@@ -19,7 +19,9 @@ invented geometry, with no sacred figures.
   before the same moment, or before two moments in a row, are one. A tap is dropped if a question
   opens or a picture is laid before it acts, or if it's made during a question. One that's made just
   as the tab is hidden acts at the first moment after it's shown.
-- **Hold** → or "Hurry" to send the lifted brush along faster.
+- **Hold** → or "Hurry" to send the lifted brush along four times as fast. It eases off to the
+  ordinary pace from 24 steps before each inward turn until 11 after, so the call to hold still
+  comes a third of a second ahead.
 - **Pour** whenever you like. There's no time limit, and once there are 150 strays or fewer,
   they're circled for you.
 

@@ -130,8 +130,20 @@ test "a follower gathers the whole of picture 12 in four rounds at once, or thre
   expect follower.finishes(Picture(12).sweep(), rounds)
 }
 
-test "a follower who holds Hurry gathers all of picture 7 in three rounds, 0.2 seconds late" {
-  set_time_limit(15m)
+test "a follower who holds Hurry gathers a picture of each figure in three rounds, 0.2 seconds late" {
+  set_time_limit(30m)
   var follower = Follower(12, resting: :hurrying)
-  expect follower.finishes(Picture(7).sweep(), 3)
+  expect follower.finishes(Picture(each(1, 2, 7, 12)).sweep(), 3)
+}
+
+test "a follower who holds Hurry gathers a picture of each figure in three rounds, 0.3 seconds late" {
+  set_time_limit(30m)
+  var follower = Follower(18, resting: :hurrying)
+  expect follower.finishes(Picture(each(1, 2, 7, 12)).sweep(), 3)
+}
+
+test "a follower who holds Hurry gathers a picture of each figure in four rounds, at once" {
+  set_time_limit(30m)
+  var follower = Follower(0, resting: :hurrying)
+  expect follower.finishes(Picture(each(1, 2, 7, 12)).sweep(), 4)
 }

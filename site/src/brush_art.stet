@@ -140,7 +140,7 @@ fn draw_dot(pen: CanvasRenderingContext2D) {
 // `lift` runs from 0, on the sand, to 1, in the air, where the brush is nearer the eye and further
 // from its shadow.
 pub fn draw_brush(pen: CanvasRenderingContext2D, game: Sweep, part_moment: F64, lift: F64) {
-  (from, to) = (game.pose(), game.pose(after: game.hand.steps()))
+  (from, to) = (game.pose(), game.pose(after: game.steps(game.hand)))
   x = mix(from.at.x, to.at.x, part_moment)
   y = mix(from.at.y, to.at.y, part_moment)
   angle = mix(from.dy, to.dy, part_moment).atan2(mix(from.dx, to.dx, part_moment))

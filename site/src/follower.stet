@@ -21,9 +21,14 @@ pub fn Follower.play_moment(edit self, edit game: Sweep) {
 }
 
 // Whether the page comes to say that it's all gathered, within this many rounds of the path.
+// Those are counted in steps, since a hurried round has fewer moments.
 pub fn Follower.finishes(edit self, take game: Sweep, rounds: Int) -> Bool {
-  for _ in 0..rounds * game.path.poses.size {
+  size = game.path.poses.size
+  var steps = 0
+  while steps < rounds * size {
+    before = game.step
     @play_moment(edit game)
+    steps += (game.step - before).floor_mod(size)
     if game.tally.strays == 0 and game.hand != :lowering { return true }
   }
 

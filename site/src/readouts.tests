@@ -1,6 +1,8 @@
 import test_tabs { becomes_true, css, role, wait }
 import ./picture { Picture }
-import ./player { advice, gather, numbers, open_picture, strays, wait_for_advice }
+import ./player {
+  advice, gather, glide_for, numbers, open_exactly, open_picture, strays, wait_for_advice,
+}
 
 with test_tabs
 
@@ -93,6 +95,22 @@ test "the call to hold comes early, and stays as the brush goes down, which isn'
   expect tab.attribute(css("[role=meter]"), "aria-valuenow") == "0"
   wait(250ms)
   expect advice(tab) == "Gathering."
+}
+
+// Picture 7's call begins at step 87, and it turns inward at 107.
+test "in a hurry, the call to hold still lasts a third of a second" {
+  set_time_limit(120s)
+  tab = open_exactly("/?picture=7")
+  tab.key_down("right")
+  glide_for(21)
+  expect advice(tab) == "Let it glide for now."
+  for _ in 0..7 {
+    glide_for(3)
+    expect advice(tab) == "About to turn inward. Hold to gather."
+  }
+
+  glide_for(3)
+  expect advice(tab) == "Heading in. Hold to gather."
 }
 
 test "the call to hold doesn't move the button, however narrow the window" {

@@ -12,10 +12,10 @@ import ./tray { Spot }
 // What the player is doing with the brush. It can be hurried only while it's lifted.
 pub type Hand = lifting | lowering | hurrying
 
-// How many steps the brush takes in a moment.
-pub fn Hand.steps(self) -> Size {
-  if self == :hurrying { 4 } else { 1 }
-}
+// Hurry eases off from this many steps before an inward turn, until this many after it. That leaves
+// a player the whole warning, and a little longer to press.
+const eased_before_turn = 24
+const eased_after_turn = 11
 
 // Once no grain has moved for this many moments, the sand is left alone until it's brushed again.
 const moments_to_settle = 12
@@ -98,6 +98,24 @@ pub proof fn resuming_forgets_nothing(game: Sweep) {
 // Where the brush will be after this many more steps.
 pub fn Sweep.pose(self, after: Size = 0) -> Pose { @path.poses[(@step + after) % @path.poses.size] }
 
+// How many steps the brush would take in the next moment.
+pub fn Sweep.steps(self, hand: Hand) -> Size {
+  // It takes one, or four in a hurry, unless it's from 24 steps before an inward turn to 11 after.
+  spec is_near_turn = any turn in @step - 11..=@step + 24 { @path.turns_inward(turn) }
+  claim result == if hand == :hurrying and not is_near_turn { 4 } else { 1 }
+  claim every skipped in 1..result { not is_turn_coming(@path, @step + skipped) }
+
+  if hand != :hurrying { return 1 }
+  (from, to) = (@step - eased_after_turn, @step + eased_before_turn)
+  if any turn in from..=to { @path.turns_inward(turn) } { return 1 }
+
+  prove every step in @step + 1..@step + 4 { not is_turn_coming(@path, step) } by {
+    if not heads_in(@path, step) { stays_outward(@path, step, step + 20) }
+  }
+
+  4
+}
+
 // A lone grain is easy to miss, so the page points out the strays once there are this few.
 const most_pointed_out = 150
 
@@ -125,13 +143,25 @@ spec fn is_turn_coming(path: Path, step: Int) -> Bool {
   not heads_in(path, step) and any later in step + 1..=step + 20 { heads_in(path, later) }
 }
 
+// A brush that isn't heading inward can come to do so only by a turn.
+proof fn stays_outward(path: Path, from: Int, to: Int) {
+  require not heads_in(path, from) and every turn in from + 1..=to { not path.turns_inward(turn) }
+  claim every step in from..=to { not heads_in(path, step) }
+  decreases max(to - from, 0)
+
+  if to > from {
+    stays_outward(path, from, to - 1)
+    prove not heads_in(path, to - 1) and not path.turns_inward(to)
+  }
+}
+
 // Lets a moment pass.
 pub fn Sweep.advance(edit self, hand: Hand) {
   spec before = old @sand.grains
   claim @hand == hand
 
-  // The brush takes one step, or four in a hurry, and goes round for ever.
-  claim @step == (old @step + if hand == :hurrying { 4 } else { 1 }) % @path.poses.size
+  // The brush takes its steps, and goes round for ever.
+  claim @step == (old @step + (old self).steps(hand)) % @path.poses.size
 
   // It never skips a step of the warning before an inward turn, which so lasts its 20 moments.
   claim every skipped in 1..(@step - old @step).floor_mod(@path.poses.size) {
@@ -154,7 +184,7 @@ pub fn Sweep.advance(edit self, hand: Hand) {
   if hand == :lowering and @hand != :lowering { @strokes += 1 }
   if hand == :lowering { @calm_moments = 0 }
   @hand = hand
-  @step = (@step + hand.steps()) % @path.poses.size
+  @step = (@step + @steps(hand)) % @path.poses.size
   if @calm_moments >= moments_to_settle { return }
 
   if @sand.advance(@lowered()) == 0 {

@@ -67,8 +67,10 @@ test "the brush is drawn where it is, at sixty steps a second, or four times tha
   tab = open_picture(1)
   wait(1s)
   expect is_wood(overlay_at(tab, 60, -70)) and not is_wood(overlay_at(tab, 180, -70))
+
+  // That's 11 hurried moments, 35 eased ones round the turn at step 127, and 11 more.
   tab.key_down("right")
-  wait(500ms)
+  wait(950ms)
   expect is_wood(overlay_at(tab, 180, -70)) and not is_wood(overlay_at(tab, 60, -70))
 }
 

@@ -23,7 +23,8 @@ class Chromium:
         self.unread = b""
         self.other_tab = self.call("Target.createTarget", url="about:blank")["targetId"]
         self.tab = self.call("Target.createTarget", url=f"{site}/?picture=7")["targetId"]
-        self.session = self.call("Target.attachToTarget", targetId=self.tab, flatten=True)["sessionId"]
+        attached = self.call("Target.attachToTarget", targetId=self.tab, flatten=True)
+        self.session = attached["sessionId"]
         self.wait_until("!!document.querySelector('.strays')")
         return self
 
@@ -41,10 +42,12 @@ class Chromium:
             while b"\0" not in self.unread:
                 self.unread += self.process.stdout.read1() or sys.exit("Chromium has quit")
             message, self.unread = self.unread.split(b"\0", 1)
-            if "id" in (reply := json.loads(message)): return reply["result"]
+            if "id" in (reply := json.loads(message)): return reply.get("result")
 
     def run(self, script):
+        """Returns the script's value, or None if the page is between two documents."""
         reply = self.call("Runtime.evaluate", self.session, expression=script, returnByValue=True)
+        if reply is None: return None
         assert "exceptionDetails" not in reply, reply
         return reply["result"].get("value")
 
@@ -53,6 +56,11 @@ class Chromium:
         while not self.run(condition):
             assert time.monotonic() < deadline, f"it never came true that {condition}"
             time.sleep(0.05)
+
+    def click(self, label):
+        button = f"[...document.querySelectorAll('button')].find(it => it.innerText == '{label}')"
+        self.wait_until(f"!!{button}")
+        self.run(f"{button}.click()")
 
     def restart_graphics(self, is_hidden):
         """Returns a second after the page is in sight with its graphics back."""
@@ -75,12 +83,49 @@ class Chromium:
         time.sleep(1)
 
 
-def check_fresh_picture(is_hidden):
-    with Chromium() as browser:
-        sand = "document.querySelector('.sand').toDataURL()"
-        before = browser.run(sand)
-        browser.restart_graphics(is_hidden)
-        assert browser.run(sand) == before, "the sand isn't drawn as it was"
+# How each canvas on the page looks. That's a checksum, except for those that never stand still.
+looks = """[...document.querySelectorAll('canvas')].map(canvas => {
+    const {width, height} = canvas
+    const copy = new OffscreenCanvas(width, height).getContext('2d', {willReadFrequently: true})
+    copy.drawImage(canvas, 0, 0)
+    const pixels = new Uint32Array(copy.getImageData(0, 0, width, height).data.buffer)
+    if (pixels.every(pixel => pixel == 0)) return 'blank'
+    if (canvas.matches('.overlay, .stream canvas + canvas')) return 'moving'
+    return pixels.reduce((sum, pixel) => (sum * 31 + pixel) % 1000000007, 0)
+})"""
+figures = "[...document.querySelectorAll('.score, .heap, dialog')].map(part => part.textContent)"
+
+
+def sweep(browser):
+    browser.run("""
+        for (const type of ['keydown', 'keyup']) {
+            const event = new KeyboardEvent(type, {key: ' ', bubbles: true})
+            document.querySelector('h1').dispatchEvent(event)
+        }""")
+    browser.wait_until("""localStorage['sweep/7']?.includes('"calm_moments":12')""")
+
+
+def list_300_bests(browser):
+    bests = {"by_picture": [[number, {"strays": 1, "strokes": 1}] for number in range(1, 301)]}
+    browser.run(f"localStorage.bests = '{json.dumps(bests)}'")
+    browser.run("window.isOld = true; location.reload()")
+    browser.wait_until("!window.isOld && !!document.querySelector('.strays')")
+    sweep(browser)
+    browser.click("My pictures")
+
+    # The images are painted in order, and a blank one makes a very short address.
+    last_image = "document.querySelector('.poured li:last-child canvas')"
+    browser.wait_until(f"{last_image}?.toDataURL().length > 5000")
+
+
+def check(browser, scene, is_hidden=False):
+    browser.wait_until(f"{looks}.every(look => look != 'blank')")
+    before, said = browser.run(looks), browser.run(figures)
+    browser.restart_graphics(is_hidden)
+    after = browser.run(looks)
+    assert len(after) == len(before) > 0 and browser.run(figures) == said
+    wrong = sum(now != was for was, now in zip(before, after))
+    if wrong: faults.append(f"{scene}: {wrong} of {len(after)} canvases aren't drawn again")
 
 
 names = [os.environ.get("CHROME_PATH"), os.environ.get("CHROME"), "chromium", "google-chrome"]
@@ -90,5 +135,24 @@ server = http.server.ThreadingHTTPServer(
 threading.Thread(target=server.serve_forever, daemon=True).start()
 site = f"http://127.0.0.1:{server.server_port}"
 
-check_fresh_picture(is_hidden=True)
-check_fresh_picture(is_hidden=False)
+# Chromium puts up with only a few restarts, so each browser gets two.
+faults = []
+with Chromium() as browser:
+    check(browser, "a fresh picture, hidden", is_hidden=True)
+    sweep(browser)
+    check(browser, "a sweep")
+
+with Chromium() as browser:
+    sweep(browser)
+    browser.click("Pour into the stream")
+    check(browser, "a question")
+    browser.click("Pour")
+    browser.wait_until("!!document.querySelector('.stream')")
+    check(browser, "the stream")
+
+with Chromium() as browser:
+    check(browser, "a fresh picture")
+    list_300_bests(browser)
+    check(browser, "the list")
+
+sys.exit("\n".join(faults) or None)

@@ -66,6 +66,7 @@ no picture has the same rim as the next.
   no sand and saves nothing. A press, or a hold that's under way, asks "Carry on from the other
   tab?", and a yes opens the picture again, with whatever is saved by then. So no tab replaces or
   removes later work, short of a yes to starting over.
+- **If the browser restarts its graphics,** everything is drawn again as soon as they're back.
 - **If a save fails,** the page says so, keeps trying, and asks before the sweep is left. Nothing is
   thrown out to make room.
 - **A saved sweep that's damaged,** or isn't its picture's sand, is dropped when that picture is

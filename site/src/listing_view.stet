@@ -15,19 +15,32 @@ pub view MyPictures() {
   var begun = saving.under_way()
   live poured = listing.poured_by_number(session.all_bests)
 
+  // These are kept so that they can all be put back at once if the browser wipes their canvases.
+  var painted = Map<(Number, Image), List<u32>>()
+
+  fn show(canvas: HTMLCanvasElement, number: Number, image: Image) {
+    paint(canvas, number, image)
+    canvas.on_contextrestored(_ => put_image(canvas, number, image))
+  }
+
+  fn put_image(canvas: HTMLCanvasElement, number: Number, image: Image) {
+    pen = canvas.get_context("2d") else return
+    pens.put_pixels(pen, @painted.get((number, image)) else return, width)
+  }
+
   // One image is painted in each frame, so a long list opens at once.
   action paint(canvas: HTMLCanvasElement, number: Number, image: Image) {
     queue if running
 
     _ = await Window.next_frame()
-    pen = canvas.get_context("2d") else return
     picture = Picture(number)
     grains = match image {
       :sand_as_it_lies => saving.load(number)?.grains else return
       :whole_pattern => picture.sketch(spots_in_a_pixel)
     }
 
-    pens.put_pixels(pen, thumbnail_pixels.paint(grains, picture.palette), width)
+    @painted[(number, image)] = thumbnail_pixels.paint(grains, picture.palette)
+    put_image(canvas, number, image)
   }
 
   <dialog.Dialog class="pictures" aria-label="My pictures" on.close={session.close_list()}>
@@ -42,7 +55,7 @@ pub view MyPictures() {
       <ul class="under-way">
         for sweep in @begun {
           <Entry number={sweep.number} detail="{strays(sweep.score)}, {strokes(sweep.score)}">
-            <Thumbnail on.mount={paint(element, sweep.number, :sand_as_it_lies)}/>
+            <Thumbnail on.mount={show(element, sweep.number, :sand_as_it_lies)}/>
           </Entry>
         }
       </ul>
@@ -52,7 +65,7 @@ pub view MyPictures() {
       <ul class="poured">
         for entry in @poured {
           <Entry number={entry.number} detail="Best: {strays(entry.best)} in {strokes(entry.best)}">
-            <Thumbnail on.mount={paint(element, entry.number, :whole_pattern)}/>
+            <Thumbnail on.mount={show(element, entry.number, :whole_pattern)}/>
           </Entry>
         }
       </ul>

@@ -19,7 +19,11 @@ pub view Stream() {
   </div>
 }
 
-fn show_bed(canvas: HTMLCanvasElement) { stream_art.draw_bed(canvas.get_context("2d") else return) }
+fn show_bed(canvas: HTMLCanvasElement) {
+  pen = canvas.get_context("2d") else return
+  stream_art.draw_bed(pen)
+  canvas.on_contextrestored(_ => stream_art.draw_bed(pen))
+}
 
 fn show_water(canvas: HTMLCanvasElement) {
   pen = canvas.get_context("2d") else return

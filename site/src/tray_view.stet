@@ -1,5 +1,5 @@
-// The tray. One canvas has the sand, and is painted only when that moves. Another lies over it, for
-// the brush.
+// The tray. One canvas has the sand, and is painted only when that moves or is wiped. Another lies
+// over it, for the brush.
 import browser
 import ./brush_art
 import ./holds
@@ -15,6 +15,9 @@ const roomy_pixels = 760.0
 
 // The brush takes about this long to rise or fall.
 const lift_ms = 70.0
+
+// How many times the browser has wiped the sand's canvas, as it does when it restarts its graphics.
+var wipes = 0
 
 pub view Tray() {
   <div
@@ -40,12 +43,13 @@ pub view Tray() {
 
 fn show_sand(canvas: HTMLCanvasElement) {
   pen = canvas.get_context("2d") else return
+  canvas.on_contextrestored(_ => @wipes += 1)
   var pixels = List.filled(sand_pixels.width * sand_pixels.width, u32(0))
   loop {
-    painted = session.game.changes
+    painted = (session.game.changes, @wipes)
     sand_pixels.paint(edit pixels, session.game.sand, session.picture.palette)
     pens.put_pixels(pen, pixels, sand_pixels.width)
-    while session.game.changes == painted { _ = await Window.next_frame() }
+    while (session.game.changes, @wipes) == painted { _ = await Window.next_frame() }
   }
 }
 

@@ -1,7 +1,10 @@
 import random
 import test_tabs { BrowserTab, css, open_blank_tab, wait }
 import ./picture { Picture }
-import ./player { is_lowered, numbers, open_picture, open_unsaved, strays }
+import ./player {
+  glide_for, is_lowered, make_first_stroke, numbers, open_picture, open_unsaved, score, stored_head,
+  strays,
+}
 
 with test_tabs
 
@@ -216,4 +219,35 @@ test "hiding the tab doesn't drop a tap" {
   tab.show()
   wait(200ms)
   expect strokes(tab) == 1 and not is_lowered(tab)
+}
+
+test "a double click on an answer, or on an entry of the list, makes no stroke" {
+  set_time_limit(5m)
+  tab = make_first_stroke()
+  glide_for(60)
+  tab.click("Start over")
+  tab.double_click("Keep sweeping")
+  glide_for(6)
+  expect score(tab) == [79674, 1]
+
+  tab.click("New picture")
+  tab.click("My pictures")
+  tab.double_click(css(".under-way strong", text: "Picture 7"))
+  glide_for(6)
+  expect tab.address() == "/?picture=7" and score(tab) == [79674, 1]
+
+  tab.click("Start over")
+  tab.double_click("Start again")
+  wait(600ms)
+  expect score(tab) == [82705, 0] and stored_head(tab) is none
+  tab.click(css(".tray"))
+  glide_for(6)
+  expect strokes(tab) == 1
+
+  tab.click("Start over")
+  tab.click("Keep sweeping")
+  wait(100ms)
+  tap(tab, :space)
+  glide_for(6)
+  expect strokes(tab) == 2
 }

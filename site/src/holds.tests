@@ -2,9 +2,10 @@ import random
 import test_tabs { BrowserTab, css, open_blank_tab, wait }
 import ./picture { Picture }
 import ./player {
-  glide_for, is_lowered, make_first_stroke, numbers, open_picture, open_unsaved, score, stored_head,
-  strays,
+  glide_for, is_lowered, make_first_stroke, numbers, open_exactly, open_picture, open_unsaved, pour,
+  score, stored_head, strays,
 }
+import ./snapshot { first_stroke, text_of }
 
 with test_tabs
 
@@ -60,7 +61,11 @@ type Model {
   was_pressed: Bool = false,
   is_down: Bool = false,
   strokes: Int = 0,
+  // How long it is since a question or the list closed, or a picture was laid.
+  settled: Duration = 1h,
 }
+
+fn Model.heeds(self, control: Control) -> Bool { control is :space | :enter or @settled >= 500ms }
 
 fn Model.pass_moment(edit self) {
   is_down = @was_pressed or not @holding.is_empty()
@@ -69,7 +74,7 @@ fn Model.pass_moment(edit self) {
   @was_pressed = false
 }
 
-test "every press lowers the brush and nothing else does, however they're mixed" {
+test "every press that's heeded lowers the brush and nothing else does, however they're mixed" {
   set_time_limit(10m)
   seed = each(1..=3)
   var rng = random.new(seed), model = Model {}
@@ -92,12 +97,14 @@ test "every press lowers the brush and nothing else does, however they're mixed"
       0..=1 => {
         press(tab, control)
         pressed.add(control)
-        model.holding.add(control)
-        model.was_pressed = true
+        if model.heeds(control) {
+          model.holding.add(control)
+          model.was_pressed = true
+        }
       }
       2..=5 => {
         tap(tab, control)
-        model.was_pressed = true
+        if model.heeds(control) { model.was_pressed = true }
       }
       6..=7 => tab.press("right")
       8 if not pressed.has(:space) => tab.press_in("Hold to sweep", "ctrl+space")
@@ -105,16 +112,17 @@ test "every press lowers the brush and nothing else does, however they're mixed"
       10 if not pressed.has(mouse) => {
         tab.click("Pour into the stream")
         tab.click("Keep sweeping")
-        model = Model { is_down: model.is_down, strokes: model.strokes }
+        model = Model { is_down: model.is_down, strokes: model.strokes, settled: 0s }
       }
       11 if not pressed.has(mouse) and rng.below(3) == 0 => {
         tab.click("New picture")
         if model.strokes > 0 and not is_saved { tab.click("Leave it") }
-        model = Model {}
+        model = Model { settled: 0s }
       }
       else => {
         // This is several moments, and those after the second change nothing.
         wait(150ms)
+        model.settled += 150ms
         model.pass_moment()
         model.pass_moment()
       }
@@ -250,4 +258,76 @@ test "a double click on an answer, or on an entry of the list, makes no stroke" 
   tap(tab, :space)
   glide_for(6)
   expect strokes(tab) == 2
+}
+
+// Everything that puts the tray under the pointer.
+type Change =
+  | answered
+  | escaped
+  | list_closed
+  | entry_chosen
+  | started_over
+  | new_picture
+  | swept_again
+  | carried_on
+
+fn make_change(tab: BrowserTab, change: Change) {
+  match change {
+    :answered | :escaped => {
+      tab.click("Pour into the stream")
+      if change == :answered { tab.click("Keep sweeping") } else { tab.press("escape") }
+    }
+    :list_closed | :entry_chosen => {
+      tab.click("My pictures")
+      tab.click(if change == :list_closed { "Close" } else { css(".under-way button") })
+    }
+    :started_over => {
+      tab.click("Start over")
+      tab.click("Start again")
+    }
+    :new_picture => tab.click("New picture")
+    :swept_again => {
+      pour(tab)
+      wait(600ms)
+      tab.click("Sweep it again")
+    }
+    :carried_on => {
+      tab.store(:local, "sweep/7", text_of(7, first_stroke()))
+      tap(tab, :space)
+      glide_for(3)
+      tab.click("Carry on")
+    }
+  }
+}
+
+test "for half a second after any change under the pointer, only the keys lower the brush" {
+  set_time_limit(15m)
+  change = each(Change.all)
+  tab = open_exactly("/?picture=7")
+  tap(tab, :space)
+  glide_for(3)
+  make_change(tab, change)
+  before = strokes(tab)
+  for control in [Control.mouse_on_tray, :mouse_on_button, :finger_on_tray] { tap(tab, control) }
+
+  wait(490ms)
+  expect strokes(tab) == before
+
+  // The mouse stays down from here on, past the half second.
+  press(tab, :mouse_on_tray)
+  press(tab, :finger_on_tray)
+  for key in [Control.space, :enter] {
+    press(tab, key)
+    expect is_lowered(tab)
+    release(tab, key)
+    expect not is_lowered(tab)
+  }
+
+  wait(20ms)
+  release(tab, :finger_on_tray)
+  press(tab, :finger_on_tray)
+  expect is_lowered(tab)
+  release(tab, :finger_on_tray)
+  wait(300ms)
+  expect not is_lowered(tab) and strokes(tab) == before + 1
 }

@@ -19,6 +19,9 @@ invented geometry, with no sacred figures.
   before the same moment, or before two moments in a row, are one. A tap is dropped if a question
   opens or a picture is laid before it acts, or if it's made during a question. One that's made just
   as the tab is hidden acts at the first moment after it's shown.
+- **A double click** on a button makes no stroke. For half a second after a question or the list
+  closes, or a button lays a picture, a new press by mouse or finger doesn't lower the brush, however
+  long it's held. Keys act at once.
 - **Hold** → or "Hurry" to send the lifted brush along four times as fast. It eases off to the
   ordinary pace from 24 steps before each inward turn until 11 after, so the call to hold still
   comes a third of a second ahead.

@@ -38,6 +38,11 @@ claim never uses holds.drop_tap except [
 
 claim never uses holds.lift_brush except [session.ask, session.open_list, session.lay]
 
+// A pointer is ignored only as a question or the list closes, or a picture is laid. Every question
+// is asked in the one place that sees to that.
+claim never uses holds.ignore_second_click except [session.ask, session.close_list, session.lay]
+claim never uses dialog.confirm except [session.ask]
+
 // There's no time limit. Only the player's buttons can replace a sweep or offer to end it.
 claim never uses Sweep.new except [session.opening_game, session.lay]
 claim never uses Sweep.resumed except [session.opening_game, session.lay]

@@ -1,5 +1,9 @@
 // The keys and pointers that are being held, and what they ask of the brush.
+import browser
 import ./sweep { Hand }
+
+// The second click of a double click comes within this long of the first.
+const double_click_ms = 500.0
 
 type Holder = key(Text) | pointer(Int)
 
@@ -8,6 +12,9 @@ var holders = Map<Holder, Hand>()
 
 // Whether the brush has been pressed since the last moment, even if it was let go at once.
 var was_pressed = false
+
+// A pointer that's pressed before this time, on the clock of events, doesn't lower the brush.
+var pointers_heeded_from = 0.0
 
 pub live hand = if is_asked(:lowering) {
   Hand.lowering
@@ -33,7 +40,14 @@ fn hold(holder: Holder, asked: Hand) {
   if asked == :lowering { @was_pressed = true }
 }
 
+// A click may have just uncovered the tray, and a second one would land on it.
+pub fn ignore_second_click() {
+  @pointers_heeded_from = window.performance.now() + double_click_ms
+}
+
+// This goes by when the press was made, since a busy page hears of it later.
 pub fn press_pointer(event: PointerEvent, asked: Hand) {
+  if asked == :lowering and event.time_stamp < @pointers_heeded_from { return }
   if event.button == 0 { hold(:pointer(event.id), asked) }
 }
 

@@ -100,6 +100,7 @@ fn lay(next: Picture) {
   @pouring = none
   @layings += 1
   saving.begin(@picture.number, @game.strokes > 0)
+  holds.ignore_second_click()
 }
 
 const unpoured = "The sand that you've gathered won't be poured."
@@ -151,6 +152,7 @@ fn ask(question: Str, detail: Str, accept: Str, decline: Str = "Keep sweeping") 
 
   // The dialog should keep every press from the page, but a tap that gets past it isn't kept.
   holds.drop_tap()
+  holds.ignore_second_click()
   is_yes
 }
 
@@ -162,6 +164,7 @@ pub fn open_list() {
 
 pub fn close_list() {
   holds.drop_tap()
+  holds.ignore_second_click()
   @is_listing = false
 }
 

@@ -2,7 +2,7 @@ import test_tabs { BrowserTab, css, open_blank_tab, wait }
 import ./picture { stroke_on_petals }
 import ./player {
   carrying_on, glide_for, hold_for, is_lowered, make_first_stroke, notices, numbers, open_exactly,
-  pour, score, tap_and_wait,
+  pour, score, stored_head, tap_and_wait,
 }
 import ./snapshot { first_stroke, play, text_of }
 
@@ -330,6 +330,28 @@ test "Back resumes the saved sweep, and not an older one that the browser had ke
   tab.back()
   wait(1s)
   expect score(tab)[1] == 2 and notices(tab) == [carrying_on] and tab.browser_messages() == []
+}
+
+// Hiding the tab saves that very moment.
+fn brush_step(tab: BrowserTab) -> Int? {
+  tab.hide()
+  tab.show()
+  stored_head(tab)?.progress.step
+}
+
+test "Back and Forward go on from where the brush was last saved, by whichever page" {
+  set_time_limit(5m)
+  tab = make_first_stroke()
+  glide_for(60)
+  tab.visit("/")
+  glide_for(600)
+  tab.back()
+  expect brush_step(tab) == 855 and score(tab) == [79674, 1] and notices(tab) == [carrying_on]
+  glide_for(60)
+  tab.forward()
+  expect brush_step(tab) == 915 and score(tab) == [79674, 1] and notices(tab) == [carrying_on]
+  glide_for(30)
+  expect brush_step(tab) == 945 and tab.browser_messages() == []
 }
 
 test "ten sweeps fit in the browser's own storage" {

@@ -1,3 +1,4 @@
+import random
 import test_tabs { BrowserTab, css, open_blank_tab, wait }
 import ./picture { stroke_on_petals }
 import ./player {
@@ -352,6 +353,74 @@ test "Back and Forward go on from where the brush was last saved, by whichever p
   expect brush_step(tab) == 915 and score(tab) == [79674, 1] and notices(tab) == [carrying_on]
   glide_for(30)
   expect brush_step(tab) == 945 and tab.browser_messages() == []
+}
+
+test "however a tab moves through its history, its pages play one unbroken sweep" {
+  set_time_limit(15m)
+  tab = open_exactly("/?picture=7")
+  var rng = random.new(each(1..=2)), rules = Picture(7).sweep(), page = 0, last_page = 0
+  for turn in 0..16 {
+    if turn == 0 or rng.below(4) == 0 {
+      tab.press("space")
+      glide_for(3)
+      play(edit rules, [(:lowering, 1), (:lifting, 2)])
+    }
+
+    // The sand is still slumping after the shorter of these, and at rest after the longer.
+    moments = [0, 3, 45][rng.below(3)]
+    glide_for(moments)
+    play(edit rules, [(:lifting, moments)])
+    match rng.below(6) {
+      0 => tab.reload()
+      1..=3 if page < last_page => {
+        tab.forward()
+        page += 1
+      }
+      2..=5 if page > 0 => {
+        tab.back()
+        page -= 1
+      }
+      else => {
+        tab.visit("/")
+        (page, last_page) = (page + 1, page + 1)
+      }
+    }
+
+    expect brush_step(tab) == rules.step and is_saved(tab, rules)
+    expect score(tab) == [rules.tally.strays, rules.strokes] and notices(tab) == [carrying_on]
+  }
+}
+
+// Picture 7 with two strokes, of which only the first is saved.
+fn open_half_saved() -> BrowserTab {
+  tab = open_exactly("/?picture=7")
+  tap_and_wait(tab)
+  tab.set_storage_full(true)
+  tap_and_wait(tab)
+  tab
+}
+
+test "Back keeps a stroke that couldn't be saved, and saves it once there's room" {
+  set_time_limit(5m)
+  tab = open_half_saved()
+  tab.visit("/?picture=8")
+  tab.back()
+  expect score(tab)[1] == 2 and notices(tab) == [not_saved]
+  tab.set_storage_full(false)
+  wait(1s)
+  expect stored_head(tab)?.progress.strokes == 2 and notices(tab) == []
+}
+
+test "Back gives up a stroke that couldn't be saved, if a later page has saved the sweep since" {
+  set_time_limit(5m)
+  tab = open_half_saved()
+  tab.visit("/")
+  tab.set_storage_full(false)
+  for _ in 0..each(0, 2) { tap_and_wait(tab) }
+  wait(1s)
+  later = (brush_step(tab), score(tab))
+  tab.back()
+  expect (brush_step(tab), score(tab)) == later and notices(tab) == [carrying_on]
 }
 
 test "ten sweeps fit in the browser's own storage" {

@@ -60,6 +60,9 @@ no picture has the same rim as the next.
 - **Opening its picture** by any route resumes it, exactly as if you had lifted the brush and never
   left. An address that names no picture opens the saved sweep that was last brushed, or else a
   random picture.
+- **Back and Forward** resume the sweep as it was last saved, by whichever page. A page that was
+  left with a stroke that couldn't be saved keeps it, unless the sweep has been saved or removed
+  since.
 - **Pouring or "Start over"** removes the picture's saved sweep, whichever tab saved it, except
   that pouring in a tab that's behind leaves it alone. Only pouring records a best.
 - **Two tabs** on one picture each play their own sweep, and only the one whose brush was last down

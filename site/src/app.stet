@@ -75,7 +75,9 @@ claim never uses Storage.set except [
   saving.remove,
 ]
 
-// Only a moment gives a tab its turn to save, apart from getting it back as a picture opens.
+// Only a moment gives a tab its turn to save, apart from getting it back as a picture opens, or as
+// a page returns to a sweep that's just as it left it.
+claim never uses saving.come_back except [session.reopen_on_return]
 claim never uses saving.take_turn except [session.glide]
 claim never uses saving.begin except [session.begin_saving, session.lay]
 

@@ -18,6 +18,9 @@ var known: Brushing? = none
 // still the known one.
 var turn: Brushing? = none
 
+// The turn that this page had as it was left, and the saved sweep as it was then.
+var left: (Brushing?, Head?) = (none, none)
+
 // The time of the latest brushing. It never goes back, even if the device's clock does.
 var latest_ms = 0
 
@@ -88,6 +91,15 @@ pub fn begin(number: Number, is_resumed: Bool) {
 }
 
 fn forget_turn() { (@turn, @has_failed, @opening) = (none, false, none) }
+
+// The page is being left, and the browser may keep it for Back. Meanwhile, a later page of this tab
+// has the same turn.
+pub fn leave(number: Number) { @left = (@turn.take(), load(number)?.head) }
+
+// The page gets its turn back only if nothing has been saved since, not even the brush's place.
+pub fn come_back(number: Number) {
+  if load(number)?.head == @left.1 { @turn = @left.0 } else { forget_turn() }
+}
 
 // Whether another tab has brushed the saved sweep since this one opened it or last saved. A tab's
 // name can't tell, since a copy of a tab has the same one. A damaged sweep counts as none.

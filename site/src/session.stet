@@ -79,17 +79,20 @@ task begin_saving { saving.begin(@picture.number, @game.strokes > 0) }
 // The browser asks only if this last save fails, so that can't be settled ahead of time.
 task save_on_leaving {
   window.on_beforeunload(event => if not save() { event.prevent_default() })
-  loop {
-    await Window.wait_for(["visibilitychange", "pagehide"])
+  document.on_visibilitychange(_ => _ = save())
+  window.on_pagehide(_ => {
     _ = save()
-  }
+    saving.leave(@picture.number)
+  })
 }
 
 // Back can bring a page out of the browser's cache just as it was left, though its picture may have
-// been swept further or poured since. A stroke there would overwrite the later work.
+// been swept further or poured since. It stays only if it has work that still can't be saved.
 task reopen_on_return {
   window.on_pageshow(event => {
-    if event.persisted and @pouring is none and save() { window.location.reload() }
+    if not event.persisted or @pouring is not none { return }
+    saving.come_back(@picture.number)
+    if save() { window.location.reload() }
   })
 }
 

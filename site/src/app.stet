@@ -50,7 +50,7 @@ claim never uses Sweep.resumed except [session.opening_game, session.lay]
 claim never uses session.lay except [
   session.offer_picture,
   session.offer_to_start_over,
-  session.offer_to_carry_on,
+  session.carry_on,
 ]
 
 claim never uses session.offer_picture except [
@@ -84,6 +84,10 @@ claim never uses saving.begin except [session.begin_saving, session.lay]
 // A tab that's behind neither brushes its sand nor gets the turn.
 claim before Sweep.advance(_, hand) { hand != :lowering or saving.is_behind returned false }
 claim before saving.take_turn(_) { saving.is_behind returned false }
+
+// Its sand gives way to the other tab's only after a yes, to a question that only a moment asks.
+claim never uses session.offer_to_carry_on except [session.glide, session.is_asking]
+claim before session.carry_on() { dialog.confirm returned true }
 
 // A saved sweep is removed only after a yes, or as its picture opens without it.
 claim never uses saving.remove except [saving.finish, session.start_over, saving.begin]

@@ -130,9 +130,11 @@ action offer_to_carry_on() {
 
   detail = "This picture has been swept there meanwhile. The sand on this tray won't be kept."
   if await ask("Carry on from the other tab?", detail, "Carry on", decline: "Not now") {
-    lay(@picture)
+    carry_on()
   }
 }
+
+fn carry_on() { lay(@picture) }
 
 pub action offer_to_pour() {
   skip if running

@@ -20,8 +20,8 @@ invented geometry, with no sacred figures.
   opens or a picture is laid before it acts, or if it's made during a question. One that's made just
   as the tab is hidden acts at the first moment after it's shown.
 - **A double click** on a button makes no stroke. For half a second after a question or the list
-  closes, or a button lays a picture, a new press by mouse or finger doesn't lower the brush, however
-  long it's held. Keys act at once.
+  closes, or a button lays a picture, a new press by mouse or finger doesn't lower the brush,
+  however long it's held. Keys act at once.
 - **Hold** → or "Hurry" to send the lifted brush along four times as fast. It eases off to the
   ordinary pace from 24 steps before each inward turn until 11 after, so the call to hold still
   comes a third of a second ahead.
@@ -34,7 +34,7 @@ fewest strays, and then the fewest strokes.
 
     stet run --watch    # serves the page
     stet prove          # proves the claims
-    stet test           # runs the tests, some of them in Chromium
+    stet test           # runs the tests, some of them in Chromium. --scripts adds one in Python
     stet release        # writes the site to site/dist
 
 ## The rims
@@ -66,7 +66,8 @@ no picture has the same rim as the next.
 - **Pouring or "Start over"** removes the picture's saved sweep, whichever tab saved it, except
   that pouring in a tab that's behind leaves it alone. Only pouring records a best.
 - **Two tabs** on one picture each play their own sweep, and only the one whose brush was last down
-  saves. It's still that tab after a reload. A tab that's merely open writes nothing.
+  saves. It's still that tab after a reload. A tab that's merely open writes nothing, unless it's a
+  duplicate.
 - **A tab is behind** when the saved sweep was brushed in another tab since this one opened the
   picture or last saved. With no saved sweep, or a damaged one, no tab is behind. Such a tab brushes
   no sand and saves nothing. A press, or a hold that's under way, asks "Carry on from the other
@@ -84,10 +85,25 @@ no picture has the same rim as the next.
 
 ## Limits
 
-- Chromium has room for about 14 saved sweeps. A tab that's dropped without warning loses half a
-  second, but if the whole browser is killed, it can lose a minute or more that it hadn't yet put on
-  disk. Clearing the site's data removes the sweeps and the bests.
-- A save takes about 5 ms, which can cost a frame on a device that's only just keeping up.
+- Chromium has room for about 14 saved sweeps, however little each has been brushed. When it's full,
+  the page doesn't say why it can't save, and room can be made only by pouring or starting over
+  another picture, which takes a second tab if the unsaved sweep is to be kept. A best that couldn't
+  be saved isn't tried again.
+- A tab that's dropped without warning loses half a second, but if the whole browser is killed, as
+  by a shutdown, it can lose a minute or more that it hadn't yet put on disk.
+- Clearing the site's data removes the sweeps and the bests. A sweep that's open then isn't saved
+  again until its next stroke, and nothing warns of that.
+- A duplicated tab saves its brush's place though it's merely open, so the sweep may resume with the
+  brush elsewhere. No grain or stroke is lost.
+- The browser has no lock on its storage. If two tabs brush within a few milliseconds, both strokes
+  are made, and only one of them is kept.
+- "Every grain is in the heap." can come while the heap is still slumping, and a few grains may then
+  slide back over the ring.
+- The hearts path, which a quarter of the pictures have, is unforgiving. A player who's steadily
+  0.35 seconds late may never finish, and after a bad start it can take 14 rounds.
+- A save takes about 5 ms, which can cost a frame on a device that's only just keeping up. On one
+  that's much slower, the game can drop to half speed while the brush is down.
+- A high-contrast theme hides the tray and the bars.
 - It's written in Stet, whose pages are experimental. It has been tried only in Chromium.
 
 ## The rules, and how they're kept
@@ -109,8 +125,9 @@ far ahead of the brush or to its side it lies.
   up stays where it is (`sweep.stet`, `sand.stet`, `brush.stet`).
 - Whether the brush is full goes by a count of the sand under and just before it, outside the ring.
   Only a grain within four spots of that area's edge can be miscounted (`load.stet`, `sweep.stet`).
-- The brush takes one step in a moment, or four in a hurry. Each lowering is one stroke, and nothing
-  else is (`sweep.stet`).
+- The brush takes one step in a moment, or four in a hurry, unless it's from 24 steps before an
+  inward turn to 11 after. It never skips any of the 20 steps before such a turn, where the advice
+  warns of it. Each lowering is one stroke, and nothing else is (`sweep.stet`).
 - A picture's number chooses its rim by the remainder, and the next picture has another, even after
   99,999 (`picture.stet`). That its grains are laid in that shape is only tested.
 
@@ -136,8 +153,8 @@ far ahead of the brush or to its side it lies.
 
 *Saving*
 
-That a sweep really is saved, whole and in time, is only tested. So are which tab may save, and
-noticing that a save has failed. These parts are proved:
+That a sweep really is saved, whole and in time, is only tested. So are which tab may save, telling
+that a tab is behind, what Back resumes, and noticing that a save has failed. These parts are proved:
 
 - Grains that are written as text read back the same (`snapshot.stet`). The rest of a saved sweep's
   text is only tested.
@@ -147,14 +164,17 @@ noticing that a save has failed. These parts are proved:
   number and color, with its own rim or with petals (`picture.stet`). That the petals are still
   those that old sweeps have is only tested.
 - Saving or removing one picture's sweep leaves the other pictures' sweeps and the bests alone.
-  Saving never deletes a sweep (`saving.stet`), but it can replace one of the same picture that
-  another tab saved, even one that's further along.
+  Saving never deletes a sweep, and pouring removes one only after finding that the tab isn't behind
+  (`saving.stet`). That saving never replaces another tab's later work is only tested.
 
 *What the page may do* (`app.stet`)
 
 - It moves a grain only by the rules above, a moment at a time.
-- Only the buttons and the number field can pour, start over or open another picture. Pouring and
-  starting over wait for a yes. So does leaving a picture, unless saving reports nothing to lose.
+- Only the buttons and the number field can pour, start over or open another picture. Pouring,
+  starting over and carrying on from another tab wait for a yes. So does leaving a picture, unless
+  saving reports nothing to lose.
+- The brush goes down only after a check has found that the tab isn't behind. That the check is made
+  afresh at every moment is only tested.
 - Only pouring records a best. Nothing writes to storage but saving or removing a sweep, pouring and
   the sound's switch.
 - A saved sweep is removed only after a yes, or as unreadable when its picture opens. That it's the
@@ -162,7 +182,7 @@ noticing that a save has failed. These parts are proved:
 - Outside the code that hears presses, only a moment, a question, the list or a new picture can use
   up or drop a tap. That no tap is lost within that code (`holds.stet`) is only tested.
 
-These five limit which code may call which, and not all that the permitted code does. They wouldn't
+These six limit which code may call which, and not all that the permitted code does. They wouldn't
 see a timer inside a button's code, the pour button or the sound's switch writing over a sweep or
 the bests, or the whole game being swapped for an earlier copy. Only the tests look for those.
 
@@ -189,6 +209,9 @@ the bests, or the whole game being swapped for an earlier copy. Only the tests l
   late, in three rounds, or four for picture 12 at once. slow/followers.stet, which is run by hand,
   plays one picture on each of the eight paths at every lateness, in four. On a thin layer, at three
   latenesses on each path, such a player scatters only in the 20 steps before an inward turn.
+- That one who also holds Hurry throughout gathers pictures 1, 2, 7 and 12, in three rounds if 0.2
+  or 0.3 seconds late, and in four at once. On all eight paths, "About to turn inward" lasts 20
+  moments, however Hurry is pressed.
 - That a player who holds from each inward turn until the bar gathers a whole picture in three
   rounds, on time or six moments early or late. `stet test` plays pictures 7 and 12, and 8 on
   time. slow/bars.stet, which is run by hand, plays one on each of the eight paths. These games, and
@@ -198,10 +221,16 @@ the bests, or the whole game being swapped for an earlier copy. Only the tests l
   any number gives. Four pictures with petals, and the insides of seven others, are compared with
   checksums from before there were three rims. Pictures 1 to 12 lie still for a minute.
 - That a resumed sweep goes on grain for grain as if it had never been left, and that each way of
-  leaving saves that very moment. So are two tabs, Back, full storage, damage, and room for ten.
+  leaving saves that very moment. So are full storage, damage, and room for ten.
+- That no tab replaces or removes later work. Drawn runs in three tabs are compared with a model.
+- That Back and Forward go on from the last save. Drawn walks through a tab's history are compared
+  with one unbroken sweep.
+- That every canvas is drawn again within a second of the graphics coming back, on both screens,
+  under a question and in a list of 300. test/graphics_restart.py ends Chromium's graphics process.
 - The list's entries, images and field, by keyboard and by touch.
-- That every press lowers the brush, apart from the dropped taps, and nothing else does. Drawn runs
-  of holds, taps, questions and new pictures are compared with a model of those rules.
+- That every press lowers the brush, apart from the dropped taps and the half second for double
+  clicks, and nothing else does. Drawn runs of holds, taps, questions and new pictures are compared
+  with a model of those rules.
 - That circles are drawn round two strays and round 150, and not round 151. A test opens the page on
   such sand through `staging.stet`, which gives a player the picture's own.
 - That the page plays the rules' game: for one run of keys, its figures and its recorded best are
@@ -222,7 +251,7 @@ sound.
 
 ## The code
 
-It's all in site/src.
+The page is all in site/src.
 
 | | |
 |-|-|

@@ -154,7 +154,8 @@ far ahead of the brush or to its side it lies.
 *Saving*
 
 That a sweep really is saved, whole and in time, is only tested. So are which tab may save, telling
-that a tab is behind, what Back resumes, and noticing that a save has failed. These parts are proved:
+that a tab is behind, what Back resumes, and noticing that a save has failed. These parts are
+proved:
 
 - Grains that are written as text read back the same (`snapshot.stet`). The rest of a saved sweep's
   text is only tested.

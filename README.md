@@ -81,7 +81,8 @@ no picture has the same rim as the next.
   address that names no picture passes it over.
 - **"My pictures"** lists the sweeps that are saved as it opens, last brushed first, and then the
   poured pictures by number. It counts as a question. Its field takes a number in digits, which may
-  have spaces round it, or a comma as in 99,999.
+  have spaces round it, or a comma as in 99,999. Choosing the picture that's on the tray only closes
+  the list, unless it's untouched and another tab has saved a sweep of it, which then opens.
 
 ## Limits
 
@@ -95,6 +96,8 @@ no picture has the same rim as the next.
   again until its next stroke, and nothing warns of that.
 - A duplicated tab saves its brush's place though it's merely open, so the sweep may resume with the
   brush elsewhere. No grain or stroke is lost.
+- A tab that's still running the page from before the three rims drops a saved sweep with a new rim,
+  if it opens that picture.
 - The browser has no lock on its storage. If two tabs brush within a few milliseconds, both strokes
   are made, and only one of them is kept.
 - "Every grain is in the heap." can come while the heap is still slumping, and a few grains may then

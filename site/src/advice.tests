@@ -2,8 +2,8 @@ import random
 import ./figures { Figure }
 import ./follower { Follower }
 import ./grain { Grain }
+import ./helpers/sweeps { dusting, rim, sweep_of }
 import ./picture { Picture }
-import ./sweep { dusting, rim, sweep_of }
 import ./tray { Spot }
 
 // What the page says from step 0 on, as the step at which each saying begins. Spilling counts as

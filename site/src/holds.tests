@@ -5,7 +5,7 @@ import ./player {
   glide_for, is_lowered, make_first_stroke, numbers, open_exactly, open_picture, open_unsaved, pour,
   score, stored_head, strays,
 }
-import ./snapshot { first_stroke, text_of }
+import ./helpers/sweeps { first_stroke, text_of }
 
 with test_tabs
 

@@ -7,7 +7,7 @@ import ./player {
   tap_and_wait,
 }
 import ./scores { Bests }
-import ./snapshot { first_stroke, text_of }
+import ./helpers/sweeps { first_stroke, text_of }
 import ./tray { Spot }
 import ./tray_view { shows_tips }
 

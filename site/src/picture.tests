@@ -1,7 +1,10 @@
-import ./pattern { tips_of }
-import ./snapshot { fingerprint, play, sweep_in, text_of }
+import crc
+import ./helpers/sweeps { stroke_on_petals, sweep_in, sweep_of, text_of }
+import ./helpers/tips { tips_of }
 
-// The fingerprints in this file were taken when every picture had petals.
+// A checksum of the grains' letters in a saved sweep, which changes if any grain has another spot,
+// color or place in the list. Those in this file were taken when every picture had petals.
+fn fingerprint(grains: List<Grain>) -> u32 { crc.crc32(0, text_of(1, sweep_of(grains)).lines()[2]) }
 
 test "pictures 1, 4, 7 and 10 are grain for grain what they were" {
   set_time_limit(120s)
@@ -56,13 +59,6 @@ test "a picture reaches to between 350 and 356 spots, and lies still for a minut
   expect 350.0 <= furthest <= 356.0
   for _ in 0..3600 { game.advance(:lifting) }
   expect game.sand.grains == picture.grains()
-}
-
-// One stroke on a picture as it was laid before it had a rim of its own.
-pub fn stroke_on_petals(number: Number) -> Sweep {
-  var game = Picture(number).with_petals().sweep()
-  play(edit game, [(:lifting, 105), (:lowering, 90)])
-  game
 }
 
 test "a sweep that was saved when every picture had petals is still taken up" {

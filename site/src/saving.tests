@@ -1,11 +1,10 @@
 import random
 import test_tabs { BrowserTab, css, open_blank_tab, wait }
-import ./picture { stroke_on_petals }
 import ./player {
   carrying_on, glide_for, hold_for, is_lowered, make_first_stroke, notices, numbers, open_exactly,
   pour, score, stored_head, tap_and_wait,
 }
-import ./snapshot { first_stroke, play, text_of }
+import ./helpers/sweeps { first_stroke, play, stroke_on_petals, text_of }
 
 with test_tabs
 

@@ -52,11 +52,11 @@ pub live best = @all_bests.by_picture.get(@picture.number)
 
 // This is only for the page's first moment. Any later game comes from `lay`.
 fn opening_game() -> Sweep {
-  spots = Staging.spots() else return sweep_of(@picture)
+  spots = Staging.spots() else return resumed_or_fresh(@picture)
   Sweep(Sand(spots.map(spot => Grain(:pale, spot))), @picture.route.path())
 }
 
-fn sweep_of(opened: Picture) -> Sweep { saving.resumed(opened) else opened.sweep() }
+fn resumed_or_fresh(opened: Picture) -> Sweep { saving.resumed(opened) else opened.sweep() }
 
 // An address such as ?picture=12 names a picture.
 fn asked_number() -> Number? { Number.of(try (try router.query("picture")).to_int()) }
@@ -98,7 +98,7 @@ task reopen_on_return {
 
 fn lay(next: Picture) {
   holds.lift_brush()
-  @game = sweep_of(next)
+  @game = resumed_or_fresh(next)
   @picture = next
   @pouring = none
   @layings += 1

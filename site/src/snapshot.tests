@@ -1,31 +1,6 @@
+import ./helpers/sweeps { dusting, first_stroke, play, rim, sweep_in, sweep_of, text_of }
 import ./picture { Picture }
-import ./sweep { Hand, Sweep, dusting, rim, sweep_of }
-
-pub fn play(edit game: Sweep, turns: [(Hand, Int)]) {
-  for (hand, moments) in turns {
-    for _ in 0..moments { game.advance(hand) }
-  }
-}
-
-// The ticket's "first stroke", with the brush still down.
-pub fn first_stroke() -> Sweep {
-  var game = Picture(7).sweep()
-  play(edit game, [(:lifting, 105), (:lowering, 90)])
-  game
-}
-
-pub fn text_of(number: Number, game: Sweep, at_ms: Int = 1) -> Text {
-  brushing = Brushing { tab: "a test's", at_ms }
-  write(Head { number, brushing, progress: game.progress() }, game.sand.grains)
-}
-
-// This changes if any grain has another spot, color or place in the list.
-pub fn fingerprint(grains: [Grain]) -> u32 { crc.crc32(0, spell(grains)) }
-
-pub fn sweep_in(text: Str, number: Number) -> Sweep? {
-  saved = try read(text)
-  Picture(number).resume(saved.grains, saved.head.progress)
-}
+import ./sweep { Hand, Sweep }
 
 test "a sweep that's saved with the brush down ends with every grain where it would have been" {
   set_time_limit(120s)

@@ -1,10 +1,7 @@
-import ./figures { Figure, Route }
-import ./grain { Color, Grain }
+import ./figures { Figure }
+import ./grain { Grain }
+import ./helpers/sweeps { dusting, rim, sweep_of }
 import ./picture { Picture }
-
-pub fn sweep_of(grains: List<Grain>, figure: Figure = :rings, is_clockwise: Bool = true) -> Sweep {
-  Sweep(Sand(grains), Route { figure, is_clockwise }.path())
-}
 
 // Plays once round the whole path, lowering the brush wherever `lowers` says.
 fn play_round(edit sweep: Sweep, lowers: fn(Pose) -> Bool) {
@@ -14,31 +11,6 @@ fn play_round(edit sweep: Sweep, lowers: fn(Pose) -> Bool) {
 }
 
 fn is_careful(pose: Pose) -> Bool { pose.is_inward() and pose.at.distance() > 50.0 }
-
-// Grains all over the tray, right up to its rim, but few enough to be quick.
-pub fn dusting() -> List<Grain> {
-  var grains = List<Grain>()
-  for y in -372..=372 by 12 {
-    for x in -372..=372 by 12 {
-      at = Spot { x, y }
-      if at.is_on_tray() { grains.push(Grain(Color.all[grains.size % 6], at)) }
-    }
-  }
-
-  grains
-}
-
-// A grain on every spot against the rim, where a push is likeliest to be dropped.
-pub fn rim() -> List<Grain> {
-  var grains = List<Grain>()
-  for y in -372..=372 {
-    for x in -372..=372 {
-      if 371 * 371 < x * x + y * y <= 372 * 372 { grains.push(Grain(:deep, Spot { x, y })) }
-    }
-  }
-
-  grains
-}
 
 test "a careful player can gather every grain, whatever the route" {
   set_time_limit(120s)

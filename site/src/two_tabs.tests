@@ -5,7 +5,7 @@ import ./player {
   carrying_on, entries, glide_for, is_lowered, make_first_stroke, notices, open_exactly, pour,
   score, stored_head, tap_and_wait,
 }
-import ./snapshot { first_stroke, play, text_of }
+import ./helpers/sweeps { first_stroke, play, text_of }
 
 with test_tabs
 

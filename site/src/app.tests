@@ -1,5 +1,8 @@
 import test_tabs { BrowserTab, css, open_tab, wait }
-import ./player { advice, is_coral, is_lowered, numbers, open_picture, open_unsaved, pour, strays }
+import ./helpers/canvases { is_coral }
+import ./helpers/player {
+  advice, heaped, is_lowered, open_picture, open_unsaved, pour, strays, strokes,
+}
 
 with test_tabs
 
@@ -83,15 +86,15 @@ test "the question before pouring lifts the brush and holds the game, which can 
 test "pouring gives the stream the heap, and ends the sweeping" {
   set_time_limit(120s)
   tab = open_picture(1)
-  (left, heap) = (strays(tab), numbers(tab, ".heap .count"))
+  (left, heap) = (strays(tab), heaped(tab))
   pour(tab)
   expect tab.is_focused(css("h1", text: "Some of the picture stays"))
   expect tab.has_text(css("main > header"), "The stream takes {heap.sum().with_commas()} grains")
 
   tab.key_down("space")
   wait(1s)
-  expect strays(tab) == left and numbers(tab, ".heap .count") == heap
-  expect numbers(tab, ".strokes") == [0]
+  expect strays(tab) == left and heaped(tab) == heap
+  expect strokes(tab) == 0
 }
 
 test "the stream shows sand in the bowl, and later shows it gone" {
@@ -137,7 +140,7 @@ test "the sound stays off after a reload, and Space still sweeps while its butto
   tab.key_down("space")
   wait(100ms)
   tab.key_up("space")
-  expect numbers(tab, ".strokes") == [1] and tab.attribute("Sound", "aria-pressed") == "false"
+  expect strokes(tab) == 1 and tab.attribute("Sound", "aria-pressed") == "false"
   tab.reload()
   expect tab.attribute("Sound", "aria-pressed") == "false"
 }

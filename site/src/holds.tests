@@ -1,11 +1,12 @@
 import random
-import test_tabs { BrowserTab, css, open_blank_tab, wait }
-import ./picture { Picture }
-import ./player {
-  glide_for, is_lowered, make_first_stroke, numbers, open_exactly, open_picture, open_unsaved, pour,
-  score, stored_head, strays,
+import test_tabs { BrowserTab, css, wait }
+import ./helpers/player {
+  glide_for, is_lowered, make_first_stroke, open_exactly, open_picture, open_unsaved, pour, score,
+  strays, strokes,
 }
-import ./helpers/sweeps { first_stroke, text_of }
+import ./helpers/storage { saved_sweep, store_sweep }
+import ./helpers/sweeps { first_stroke, play }
+import ./picture { Picture }
 
 with test_tabs
 
@@ -40,8 +41,6 @@ fn tap(tab: BrowserTab, control: Control) {
   press(tab, control)
   release(tab, control)
 }
-
-fn strokes(tab: BrowserTab) -> Int { numbers(tab, ".strokes")[0] }
 
 test "twenty instant taps are twenty strokes, and leave the brush lifted" {
   set_time_limit(5m)
@@ -155,23 +154,19 @@ test "a tap lasts one moment, and a second's hold ends at the first moment after
   set_time_limit(120s)
   (frames, moments) = each((0, 1), (20, 60))
   var rules = Picture(1).sweep()
-
-  // A frame never has more than three moments, so at this rate each has exactly three.
-  tab = open_blank_tab()
-  tab.set_frame_rate(10)
-  tab.visit("/?picture=1")
-  wait(100ms * (74 - frames))
-  for _ in 0..3 * (74 - frames) { rules.advance(:lifting) }
+  tab = open_exactly("/?picture=1")
+  glide_for(3 * (74 - frames))
+  play(edit rules, [(:lifting, 3 * (74 - frames))])
 
   press(tab, :space)
-  if frames > 0 { wait(100ms * frames) }
+  if frames > 0 { glide_for(3 * frames) }
   release(tab, :space)
-  wait(100ms)
-  for _ in 0..moments { rules.advance(:lowering) }
+  glide_for(3)
+  play(edit rules, [(:lowering, moments)])
   var longer = copy rules
-  longer.advance(:lowering)
-  for _ in 0..3 * (frames + 1) - moments { rules.advance(:lifting) }
-  for _ in 1..3 * (frames + 1) - moments { longer.advance(:lifting) }
+  lifted = 3 * (frames + 1) - moments
+  play(edit rules, [(:lifting, lifted)])
+  play(edit longer, [(:lowering, 1), (:lifting, lifted - 1)])
   expect strokes(tab) == 1 and strays(tab) == rules.tally.strays
   expect strays(tab) != longer.tally.strays
 }
@@ -247,7 +242,7 @@ test "a double click on an answer, or on an entry of the list, makes no stroke" 
   tab.click("Start over")
   tab.double_click("Start again")
   wait(600ms)
-  expect score(tab) == [82705, 0] and stored_head(tab) is none
+  expect score(tab) == [82705, 0] and saved_sweep(tab, 7) is none
   tab.click(css(".tray"))
   glide_for(6)
   expect strokes(tab) == 1
@@ -292,7 +287,7 @@ fn make_change(tab: BrowserTab, change: Change) {
       tab.click("Sweep it again")
     }
     :carried_on => {
-      tab.store(:local, "sweep/7", text_of(7, first_stroke()))
+      store_sweep(tab, 7, first_stroke())
       tap(tab, :space)
       glide_for(3)
       tab.click("Carry on")

@@ -1,15 +1,16 @@
 import json
 import test_tabs { BrowserTab, TestColor, css, open_blank_tab, wait }
+import ./helpers/canvases { shows_tips }
+import ./helpers/player {
+  advice, carrying_on, entries, exact_tab, glide_for, is_lowered, make_first_stroke, notices,
+  open_exactly, pour, score, tap_and_wait,
+}
+import ./helpers/storage { store_sweep, stored_text }
+import ./helpers/sweeps { first_stroke }
 import ./palettes
 import ./picture { Picture }
-import ./player {
-  advice, entries, glide_for, is_lowered, make_first_stroke, notices, open_exactly, pour, score,
-  tap_and_wait,
-}
 import ./scores { Bests }
-import ./helpers/sweeps { first_stroke, text_of }
 import ./tray { Spot }
-import ./tray_view { shows_tips }
 
 with test_tabs
 
@@ -26,7 +27,7 @@ fn open_number(tab: BrowserTab, typed: Str) {
 fn store_tapped(tab: BrowserTab, number: Number, at_ms: Int) {
   var game = Picture(number).sweep()
   game.advance(:lowering)
-  tab.store(:local, "sweep/{number}", text_of(number, game, at_ms: at_ms))
+  store_sweep(tab, number, game, at_ms: at_ms)
 }
 
 fn store_bests(tab: BrowserTab, numbers: [Int]) {
@@ -45,19 +46,21 @@ test "sweeps are listed last brushed first, and open by the list or by a bare ad
   tab.click("New picture")
   expect score(tab) == [84558, 0]
   tap_and_wait(tab)
-  eighth = "Picture 8 {score(tab)[0].with_commas()} strays, 1 stroke"
+  eighth = "Picture 8 {player.strays(tab).with_commas()} strays, 1 stroke"
   tab.click("My pictures")
   expect entries(tab, "under-way") == [eighth, "Picture 7 79,674 strays, 1 stroke"]
   expect tab.texts(css("dialog h3")) == ["Under way"] and not tab.is_visible("Nothing swept yet.")
 
   tab.click(entry("under-way", 7))
   expect not is_open(tab) and tab.address() == "/?picture=7" and score(tab) == [79674, 1]
-  expect notices(tab) == ["Carrying on where you left off."]
+  expect notices(tab) == [carrying_on]
 
   // Looking at a sweep isn't brushing it.
   wait(1s)
   tab.visit("/")
-  expect tab.address() == "/?picture=8" and score(tab)[1] == 1 and tab.browser_messages() == []
+  expect tab.address() == "/?picture=8"
+    and player.strokes(tab) == 1
+    and tab.browser_messages() == []
 }
 
 test "a poured picture is listed with its best, and is in both parts once it's begun again" {
@@ -96,7 +99,7 @@ test "the order is the brush's, whatever the clock said, and a damaged sweep is 
   in_2099 = 4_070_908_800_000
   for (number, at_ms) in [(2, 5), (3, in_2099), (10, 7)] { store_tapped(tab, number, at_ms) }
   store_tapped(tab, 4, in_2099 + 1)
-  tab.store(:local, "sweep/4", (tab.stored(:local, "sweep/4") else "")[..1000])
+  tab.store(:local, "sweep/4", stored_text(tab, 4)[..1000])
   tab.store(:local, "sweep/03", tab.stored(:local, "sweep/3"))
   tab.visit("/")
   expect tab.address() == "/?picture=3"
@@ -146,7 +149,7 @@ test "the list holds the game, lifts the brush and drops taps, however it's clos
   glide_for(6)
   expect score(tab) == before and advice(tab) == "Let it glide for now."
   tap_and_wait(tab)
-  expect score(tab)[1] == 2
+  expect player.strokes(tab) == 2
 }
 
 test "choosing another picture asks first if the sweep can't be saved" {
@@ -154,13 +157,13 @@ test "choosing another picture asks first if the sweep can't be saved" {
   tab = open_exactly("/?picture=7")
   tab.set_storage_full(true)
   tap_and_wait(tab)
-  for (answer, address, strokes) in [
+  for (answer, address, count) in [
     ("Keep sweeping", "/?picture=7", 1), ("Leave it", "/?picture=9", 0),
   ] {
     tab.click("My pictures")
     open_number(tab, "9")
     tab.click(answer)
-    expect tab.address() == address and score(tab)[1] == strokes
+    expect tab.address() == address and player.strokes(tab) == count
   }
 }
 
@@ -170,7 +173,7 @@ test "an untouched picture takes up the sweep that another tab has saved, if tha
   store_tapped(tab, 7, 1)
   tab.click("My pictures")
   tab.click(entry("under-way", 7))
-  expect score(tab)[1] == 1
+  expect player.strokes(tab) == 1
 }
 
 test "the list works by the keyboard alone" {
@@ -182,7 +185,7 @@ test "the list works by the keyboard alone" {
   for _ in 0..4 { tab.press("tab") }
   tab.press(each("enter", "space"))
   wait(300ms)
-  expect tab.address() == "/?picture=12" and score(tab)[1] == 0
+  expect tab.address() == "/?picture=12" and player.strokes(tab) == 0
 
   tab.press_in("My pictures", "enter")
   tab.type("Picture number", "5")
@@ -192,9 +195,8 @@ test "the list works by the keyboard alone" {
 
 test "a list of 300 fits a window of 280 pixels, and works by touch" {
   set_time_limit(5m)
-  tab = open_blank_tab()
+  tab = exact_tab()
   tab.add_touch_screen()
-  tab.set_frame_rate(10)
   tab.resize(280, 560)
   store_bests(tab, List.filled_by(300, i => 99700 + i))
   tab.visit("/?picture=7")
@@ -219,7 +221,7 @@ test "a sweep's image has its stroke, and a poured picture's has its own whole p
   set_time_limit(5m)
   rules = first_stroke()
   tab = open_exactly("/?picture=1")
-  tab.store(:local, "sweep/7", text_of(7, rules))
+  store_sweep(tab, 7, rules)
   store_bests(tab, List.filled_by(300, i => 7 + i))
   tab.click("My pictures")
   wait(31s)

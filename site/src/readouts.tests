@@ -1,8 +1,8 @@
-import test_tabs { becomes_true, css, role, wait }
-import ./picture { Picture }
-import ./player {
-  advice, gather, glide_for, numbers, open_exactly, open_picture, strays, wait_for_advice,
+import test_tabs { becomes_true, css, wait }
+import ./helpers/player {
+  advice, gather, glide_for, heaped, open_exactly, open_picture, strays, strokes, wait_for_advice,
 }
+import ./picture { Picture }
 
 with test_tabs
 
@@ -11,14 +11,14 @@ test "the figures start as a count of the picture's own grains" {
   inside = grains.filter(grain => F64(grain.at().x).hypot(F64(grain.at().y)) <= 108.0)
   names = ["Shell", "Amber", "Coral", "Azure", "Petrol", "Turquoise"]
   rows = Color.all.map(color => {
-    heaped = inside.count(grain => grain.color == color).with_commas()
+    in_ring = inside.count(grain => grain.color == color).with_commas()
     laid = grains.count(grain => grain.color == color).with_commas()
-    "{heaped} of {laid}"
+    "{in_ring} of {laid}"
   })
 
   tab = open_picture(1)
   expect strays(tab) == grains.size - inside.size
-  expect numbers(tab, ".strokes") == [0]
+  expect strokes(tab) == 0
   expect tab.texts(css(".heap li > :first-child")) == names.map(name => Text(name))
   expect tab.texts(css(".heap .count")) == rows
 }
@@ -27,11 +27,11 @@ test "an inward stroke moves strays into the heap, and no grain goes missing" {
   set_time_limit(120s)
   tab = open_picture(1)
   before = strays(tab)
-  total = before + numbers(tab, ".heap .count").sum()
+  total = before + heaped(tab).sum()
   gather(tab)
   expect 2000 < before - strays(tab) < 6000
-  expect strays(tab) + numbers(tab, ".heap .count").sum() == total
-  expect numbers(tab, ".strokes") == [1]
+  expect strays(tab) + heaped(tab).sum() == total
+  expect strokes(tab) == 1
 }
 
 test "an outward stroke makes more strays, and the page says to let go" {
@@ -63,10 +63,10 @@ test "the brush fills, spills, and is empty again once it's lifted" {
 
 test "a color's bar shows its share, in that color" {
   tab = open_picture(1)
-  heaped = numbers(tab, ".heap .count")[2]
+  in_ring = heaped(tab)[2]
   laid = Picture(1).grains().count(grain => grain.color == :bold)
   style = tab.attribute(css(".heap li:nth-child(3) .bar span"), "style") else ""
-  expect style.contains("width: {100 * heaped / laid}%") and style.contains("240, 106, 85")
+  expect style.contains("width: {100 * in_ring / laid}%") and style.contains("240, 106, 85")
 }
 
 // The first inward stroke of a heart ends in its dent, far from the center.

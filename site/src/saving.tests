@@ -1,23 +1,13 @@
 import random
 import test_tabs { BrowserTab, css, open_blank_tab, wait }
-import ./player {
-  carrying_on, glide_for, hold_for, is_lowered, make_first_stroke, notices, numbers, open_exactly,
-  pour, score, stored_head, tap_and_wait,
+import ./helpers/player {
+  carrying_on, exact_tab, glide_for, heaped, hold_for, is_lowered, make_first_stroke, not_saved,
+  notices, open_exactly, pour, score, strokes, tap_and_wait,
 }
+import ./helpers/storage { is_saved, saved_strokes, saved_sweep, store_sweep, stored_text }
 import ./helpers/sweeps { first_stroke, play, stroke_on_petals, text_of }
 
 with test_tabs
-
-const not_saved = "This sweep isn't being saved."
-
-fn stored(tab: BrowserTab, number: Int) -> Text { tab.stored(:local, "sweep/{number}") else "" }
-
-// Whether what's saved for picture 7 is this sweep, grain for grain.
-fn is_saved(tab: BrowserTab, rules: Sweep) -> Bool {
-  saved = snapshot.read(stored(tab, 7)) else return false
-  glide = snapshot.read(tab.stored(:local, "glide/7") else "")
-  saved.grains == rules.sand.grains and (glide else saved).head.progress == rules.progress()
-}
 
 test "a reload with the brush down asks nothing, and the sweep goes on as if it had been lifted" {
   set_time_limit(5m)
@@ -27,7 +17,7 @@ test "a reload with the brush down asks nothing, and the sweep goes on as if it 
   glide_for(90)
   tab.reload()
   expect tab.browser_messages() == [] and score(tab) == [79624, 1] and not is_lowered(tab)
-  expect is_saved(tab, first_stroke()) and notices(tab) == [carrying_on]
+  expect is_saved(tab, 7, first_stroke()) and notices(tab) == [carrying_on]
   tab.key_up("space")
   glide_for(30)
   expect score(tab) == [79674, 1]
@@ -38,12 +28,12 @@ test "a reload with the brush down asks nothing, and the sweep goes on as if it 
   expect notices(tab) == []
   glide_for(600)
   expect score(tab) == [76542, 2]
-  expect numbers(tab, ".heap .count") == [4797, 1095, 2412, 952, 2512, 3547]
+  expect heaped(tab) == [4797, 1095, 2412, 952, 2512, 3547]
 
   var rules = first_stroke()
   play(edit rules, [(:lifting, 135), (:lowering, 90), (:lifting, 600)])
   tab.hide()
-  expect is_saved(tab, rules)
+  expect is_saved(tab, 7, rules)
 }
 
 type Leaving = hiding | closing | visiting | new_picture | question
@@ -66,7 +56,7 @@ test "however a sweep is left, that very moment is saved, and nothing asks" {
   var rules = first_stroke()
   play(edit rules, [(:lifting, 3)])
   other = open_blank_tab()
-  expect is_saved(other, rules) and other.browser_messages() == []
+  expect is_saved(other, 7, rules) and other.browser_messages() == []
 }
 
 test "what's saved is never more than half a second behind a long stroke" {
@@ -77,7 +67,7 @@ test "what's saved is never more than half a second behind a long stroke" {
   tab.key_down("space")
   for frame in 1..=25 {
     glide_for(3)
-    saved = snapshot.read(stored(tab, 7)) else panic("it's saved from its first stroke")
+    saved = snapshot.read(stored_text(tab, 7)) else panic("it's saved from its first stroke")
 
     // Half a second is five of these frames.
     expect 0 <= 30 + 3 * frame - saved.head.progress.step <= 3 * 5
@@ -97,7 +87,7 @@ test "the next picture is resumed too, and pouring removes only its own sweep" {
   pour(tab)
   wait(1s)
   tab.reload()
-  expect score(tab) == [82705, 0] and notices(tab) == [] and stored(tab, 6) != ""
+  expect score(tab) == [82705, 0] and notices(tab) == [] and stored_text(tab, 6) != ""
   expect tab.has_text(css(".caption"), "Your best is 79,674 strays in 1 stroke.")
 }
 
@@ -106,12 +96,12 @@ test "with storage full, the page says so and asks, until a save works" {
   tab = open_exactly("/?picture=8")
   tap_and_wait(tab)
   tab.visit("/?picture=7")
-  other = stored(tab, 8)
+  other = stored_text(tab, 8)
   tab.set_storage_full(true)
   glide_for(105)
   expect notices(tab) == []
   hold_for(tab, 90)
-  expect notices(tab) == [not_saved] and stored(tab, 8) == other
+  expect notices(tab) == [not_saved] and stored_text(tab, 8) == other
   tab.click("New picture")
   tab.click("Keep sweeping")
 
@@ -125,7 +115,7 @@ test "with storage full, the page says so and asks, until a save works" {
 
   tab.reload()
   expect tab.browser_messages().size == Int(not is_room_made)
-  expect score(tab)[1] == if is_room_made { 2 } else { 0 }
+  expect strokes(tab) == if is_room_made { 2 } else { 0 }
 }
 
 test "if only the last save fails, leaving still asks, and the save before is kept" {
@@ -144,7 +134,7 @@ test "if only the last save fails, leaving still asks, and the save before is ke
     expect tab.browser_messages() == ["Leave site?"]
   }
 
-  expect is_saved(tab, first_stroke())
+  expect is_saved(tab, 7, first_stroke())
 }
 
 type Damage = cut_in_half | swapped | swapped_and_renamed | emptied
@@ -162,10 +152,9 @@ test "a sweep that's damaged or another picture's is dropped, and nothing else i
   }
 
   bests = `{"by_picture":[[7,{"strays":5,"strokes":60}]]}`
-  tab = open_blank_tab()
-  tab.set_frame_rate(10)
+  tab = exact_tab()
   tab.store(:local, "sweep/7", damaged)
-  tab.store(:local, "sweep/8", text_of(8, eighth))
+  store_sweep(tab, 8, eighth)
   tab.store(:local, "bests", bests)
   tab.visit("/?picture=7")
   expect score(tab) == [82705, 0] and notices(tab) == ["The saved sweep couldn't be read."]
@@ -179,9 +168,8 @@ test "a sweep that's damaged or another picture's is dropped, and nothing else i
 test "a sweep from when every picture had petals goes on with them, until it's ended" {
   set_time_limit(5m)
   var rules = stroke_on_petals(12)
-  tab = open_blank_tab()
-  tab.set_frame_rate(10)
-  tab.store(:local, "sweep/12", text_of(12, rules))
+  tab = exact_tab()
+  store_sweep(tab, 12, rules)
   tab.visit("/")
   expect tab.address() == "/?picture=12"
   expect score(tab) == [83100, 1] and notices(tab) == [carrying_on]
@@ -191,7 +179,7 @@ test "a sweep from when every picture had petals goes on with them, until it's e
   tab.reload()
   play(edit rules, [(:lifting, 60), (:lowering, 90)])
   expect score(tab) == [rules.tally.strays, 2] and notices(tab) == [carrying_on]
-  expect snapshot.read(stored(tab, 12))?.grains == rules.sand.grains
+  expect saved_sweep(tab, 12)?.grains == rules.sand.grains
 
   if each(true, false) {
     pour(tab)
@@ -217,32 +205,32 @@ test "while the sand rests only the brush's place is written, and reloads go on 
   tab.press("space")
   glide_for(90)
   var rules = tapped()
-  sand = stored(tab, 7)
+  sand = stored_text(tab, 7)
   for _ in 0..2 {
     glide_for(33)
     play(edit rules, [(:lifting, 33)])
     tab.reload()
-    expect is_saved(tab, rules) and stored(tab, 7) == sand
+    expect is_saved(tab, 7, rules) and stored_text(tab, 7) == sand
   }
 
   hold_for(tab, 3)
   play(edit rules, [(:lowering, 3)])
   tab.hide()
-  expect is_saved(tab, rules) and tab.stored_keys(:local) == ["sweep/7"]
+  expect is_saved(tab, 7, rules) and tab.stored_keys(:local) == ["sweep/7"]
 }
 
 test "a tab that's merely open writes nothing, however it's left" {
   set_time_limit(5m)
   make_first_stroke().close()
   tab = open_exactly("/?picture=7")
-  before = stored(tab, 7)
+  before = stored_text(tab, 7)
   wait(1s)
   tab.hide()
   tab.show()
   tab.reload()
   wait(1s)
   tab.click("New picture")
-  expect stored(tab, 7) == before and tab.stored_keys(:local) == ["sweep/7"]
+  expect stored_text(tab, 7) == before and tab.stored_keys(:local) == ["sweep/7"]
   expect tab.browser_messages() == []
 }
 
@@ -260,7 +248,7 @@ test "a tab that's left open doesn't undo another's stroke, or bring back what i
   first.close()
 
   third = open_exactly("/?picture=7")
-  expect if is_poured { score(third) == [82705, 0] } else { score(third)[1] == 2 }
+  expect if is_poured { score(third) == [82705, 0] } else { strokes(third) == 2 }
   expect third.browser_messages() == []
 }
 
@@ -274,10 +262,10 @@ test "a tab whose save failed doesn't try again over another tab's later work" {
   pour(second)
   first.set_storage_full(false)
   wait(1s)
-  expect stored(first, 7) == "" and notices(first) == [not_saved]
+  expect stored_text(first, 7) == "" and notices(first) == [not_saved]
 
   tap_and_wait(first)
-  expect notices(first) == [] and score(open_exactly("/?picture=7"))[1] == 3
+  expect notices(first) == [] and strokes(open_exactly("/?picture=7")) == 3
 }
 
 test "starting over asks, and then removes the saved sweep and leaves the best alone" {
@@ -293,7 +281,7 @@ test "starting over asks, and then removes the saved sweep and leaves the best a
   expect tab.is_visible("Start this picture over?")
   tab.click("Keep sweeping")
   tab.reload()
-  expect score(tab)[1] == 1 and notices(tab) == [carrying_on]
+  expect strokes(tab) == 1 and notices(tab) == [carrying_on]
 
   other = open_exactly("/?picture=7")
   other.click("Start over")
@@ -329,14 +317,14 @@ test "Back resumes the saved sweep, and not an older one that the browser had ke
   tap_and_wait(tab)
   tab.back()
   wait(1s)
-  expect score(tab)[1] == 2 and notices(tab) == [carrying_on] and tab.browser_messages() == []
+  expect strokes(tab) == 2 and notices(tab) == [carrying_on] and tab.browser_messages() == []
 }
 
 // Hiding the tab saves that very moment.
 fn brush_step(tab: BrowserTab) -> Int? {
   tab.hide()
   tab.show()
-  stored_head(tab)?.progress.step
+  saved_sweep(tab, 7)?.head.progress.step
 }
 
 test "Back and Forward go on from where the brush was last saved, by whichever page" {
@@ -358,8 +346,8 @@ test "however a tab moves through its history, its pages play one unbroken sweep
   set_time_limit(15m)
   tab = open_exactly("/?picture=7")
   var rng = random.new(each(1..=2)), rules = Picture(7).sweep(), page = 0, last_page = 0
-  for turn in 0..16 {
-    if turn == 0 or rng.below(4) == 0 {
+  for move in 0..16 {
+    if move == 0 or rng.below(4) == 0 {
       tab.press("space")
       glide_for(3)
       play(edit rules, [(:lowering, 1), (:lifting, 2)])
@@ -385,7 +373,7 @@ test "however a tab moves through its history, its pages play one unbroken sweep
       }
     }
 
-    expect brush_step(tab) == rules.step and is_saved(tab, rules)
+    expect brush_step(tab) == rules.step and is_saved(tab, 7, rules)
     expect score(tab) == [rules.tally.strays, rules.strokes] and notices(tab) == [carrying_on]
   }
 }
@@ -404,10 +392,10 @@ test "Back keeps a stroke that couldn't be saved, and saves it once there's room
   tab = open_half_saved()
   tab.visit("/?picture=8")
   tab.back()
-  expect score(tab)[1] == 2 and notices(tab) == [not_saved]
+  expect strokes(tab) == 2 and notices(tab) == [not_saved]
   tab.set_storage_full(false)
   wait(1s)
-  expect stored_head(tab)?.progress.strokes == 2 and notices(tab) == []
+  expect saved_strokes(tab, 7) == 2 and notices(tab) == []
 }
 
 test "Back gives up a stroke that couldn't be saved, if a later page has saved the sweep since" {
@@ -432,5 +420,5 @@ test "ten sweeps fit in the browser's own storage" {
     tab.click("New picture")
   }
 
-  expect every number in 1..=10 { snapshot.head_of(stored(tab, number))?.progress.strokes == 1 }
+  expect every number in 1..=10 { saved_strokes(tab, number) == 1 }
 }

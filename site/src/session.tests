@@ -1,10 +1,12 @@
 import test_tabs { BrowserTab, css, open_blank_tab, wait }
-import ./player { advice, gather, numbers, open_picture, open_unsaved, pour, strays }
+import ./helpers/player {
+  advice, caption, gather, glide_for, heaped, open_exactly, open_picture, open_unsaved, pour, score,
+  strays, strokes,
+}
+import ./helpers/sweeps { play }
 import ./sweep { Hand }
 
 with test_tabs
-
-fn caption(tab: BrowserTab) -> Text { tab.texts(css(".caption")).join("") }
 
 // The colors along a line from the center to the right.
 fn sample(tab: BrowserTab) -> List<Int> {
@@ -36,12 +38,12 @@ test "a picture that's been begun and can't be saved is left only after asking" 
   wait(200ms)
   tab.click("New picture")
   tab.click("Keep sweeping")
-  expect tab.address() == "/?picture=1" and numbers(tab, ".strokes") == [1]
+  expect tab.address() == "/?picture=1" and strokes(tab) == 1
 
   tab.click("New picture")
   tab.click("Leave it")
   wait(200ms)
-  expect tab.address() == "/?picture=2" and numbers(tab, ".strokes") == [0]
+  expect tab.address() == "/?picture=2" and strokes(tab) == 0
 }
 
 test "sweeping again lays the same picture, and the best result is kept for it alone" {
@@ -54,7 +56,7 @@ test "sweeping again lays the same picture, and the best result is kept for it a
   expect caption(tab) == kept
 
   tab.click("Sweep it again")
-  expect sample(tab) == fresh and strays(tab) == at_first and numbers(tab, ".strokes") == [0]
+  expect sample(tab) == fresh and strays(tab) == at_first and strokes(tab) == 0
   pour(tab)
   tab.reload()
   expect caption(tab) == kept
@@ -131,12 +133,8 @@ test "a question waits as long for its answer, and holds the brush still" {
 test "the page's game is just the rules' game, given the same hand at each moment" {
   set_time_limit(5m)
   var rules = Picture(1).sweep()
-
-  // A frame never has more than three moments, so at this rate each has exactly three.
-  tab = open_blank_tab()
-  tab.set_frame_rate(10)
-  tab.visit("/?picture=1")
-  turns: [(Str, Hand, Int)] = [
+  tab = open_exactly("/?picture=1")
+  holds: [(Str, Hand, Int)] = [
     ("right", :hurrying, 10),
     ("space", :lowering, 40),
     ("shift", :lifting, 5),
@@ -145,13 +143,13 @@ test "the page's game is just the rules' game, given the same hand at each momen
     ("space", :lowering, 20),
   ]
 
-  for (key, hand, frames) in turns {
+  for (key, hand, frames) in holds {
     tab.key_down(key)
-    wait(100ms * frames)
+    glide_for(3 * frames)
     tab.key_up(key)
-    for _ in 0..3 * frames { rules.advance(hand) }
-    expect numbers(tab, ".strays, .strokes") == [rules.tally.strays, rules.strokes]
-    expect numbers(tab, ".heap .count") == rules.tally.heaped
+    play(edit rules, [(hand, 3 * frames)])
+    expect score(tab) == [rules.tally.strays, rules.strokes]
+    expect heaped(tab) == rules.tally.heaped
   }
 
   pour(tab)

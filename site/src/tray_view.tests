@@ -1,17 +1,11 @@
-import math { tau }
 import test_tabs { BrowserTab, TestColor, css, wait }
+import ./helpers/canvases { color_of, is_coral, shows_tips }
+import ./helpers/player { gather, open_exactly, open_picture, strays }
 import ./picture { Picture }
-import ./player { gather, is_coral, open_exactly, open_picture, strays }
 import ./staging { Staging }
 import ./tray { Spot }
 
 with test_tabs
-
-// The color of a canvas that's this many spots across, at a spot of the tray.
-fn color_of(tab: BrowserTab, canvas: Str, spots: F64, x: Int, y: Int) -> TestColor {
-  scale = tab.bounding_box(css(canvas)).width / spots
-  tab.color_at(css(canvas), (F64(x) + spots / 2.0) * scale, (F64(y) + spots / 2.0) * scale)
-}
 
 // The color over the sand, this many spots ahead of where the brush is at a step of its path.
 fn overlay_at(tab: BrowserTab, step: Int, ahead: Int) -> TestColor {
@@ -140,22 +134,6 @@ test "150 strays are all circled, and 151 aren't at all" with Staging = Staged {
   expect strays(tab) == count
   for place in places {
     expect sides_circled(tab, place) == if count == 150 { 4 } else { 0 }
-  }
-}
-
-// Whether sand is drawn near the picture's edge, this share of the way round from the top. It looks
-// at several spots, since the tray shows between grains.
-fn has_sand_at_edge(tab: BrowserTab, share: F64) -> Bool {
-  any radius in 346..=350 {
-    spot = Spot.nearest(F64(radius) * (tau * share).sin(), F64(-radius) * (tau * share).cos())
-    color_of(tab, ".sand", 768.0, spot.x, spot.y).a > 0
-  }
-}
-
-// Whether the rim is drawn with this many tips, one at the top, and bare tray between them.
-pub fn shows_tips(tab: BrowserTab, count: Int) -> Bool {
-  every half in 0..2 * count {
-    has_sand_at_edge(tab, F64(half) / F64(2 * count)) == (half % 2 == 0)
   }
 }
 

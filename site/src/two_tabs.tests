@@ -1,10 +1,11 @@
 // Several tabs on one picture.
 import random
-import test_tabs { BrowserTab, css, open_blank_tab, wait }
-import ./player {
-  carrying_on, entries, glide_for, is_lowered, make_first_stroke, notices, open_exactly, pour,
-  score, stored_head, tap_and_wait,
+import test_tabs { BrowserTab, css, wait }
+import ./helpers/player {
+  carrying_on, entries, exact_tab, glide_for, is_lowered, make_first_stroke, notices, open_exactly,
+  pour, score, strokes, tap_and_wait,
 }
+import ./helpers/storage { saved_strokes, saved_sweep, store_sweep }
 import ./helpers/sweeps { first_stroke, play, text_of }
 
 with test_tabs
@@ -34,9 +35,9 @@ test "a press in a forgotten tab asks, and only a yes takes up the other tab's s
   tab.click("Carry on")
   expect score(tab) == [79674, 1] and not is_lowered(tab) and notices(tab) == [carrying_on]
   tap_and_wait(tab)
-  expect not tab.is_visible(question) and score(tab)[1] == 2
+  expect not tab.is_visible(question) and strokes(tab) == 2
   tab.reload()
-  expect score(tab)[1] == 2
+  expect strokes(tab) == 2
 }
 
 test "pouring in a forgotten tab records its own result, and leaves the saved sweep alone" {
@@ -64,7 +65,7 @@ test "a gliding brush leaves no tab behind, but a tap does" {
   set_time_limit(5m)
   (first, second) = open_both()
   tap_and_wait(second)
-  expect not second.is_visible(question) and score(second)[1] == 2
+  expect not second.is_visible(question) and strokes(second) == 2
 
   tap_and_wait(first)
   first.click("Not now")
@@ -76,9 +77,9 @@ test "once the saved sweep is poured, no tab is behind" {
   set_time_limit(5m)
   (first, second) = open_both()
   pour(second)
-  expect stored_head(first) is none
+  expect saved_sweep(first, 7) is none
   tap_and_wait(first)
-  expect not first.is_visible(question) and stored_head(first)?.progress.strokes == 2
+  expect not first.is_visible(question) and saved_strokes(first, 7) == 2
 }
 
 test "a hold that's under way asks as soon as another tab has brushed, and moves no more sand" {
@@ -91,7 +92,7 @@ test "a hold that's under way asks as soon as another tab has brushed, and moves
   var later = first_stroke()
   play(edit later, [(:lifting, 1), (:lowering, 1)])
   before = score(first)
-  first.store(:local, "sweep/7", text_of(7, later))
+  store_sweep(first, 7, later)
   wait(1s)
   expect first.is_visible(question) and score(first) == before and not is_lowered(first)
 
@@ -112,7 +113,7 @@ test "of two brushes that go down together, one sweeps and is saved, and the oth
   glide_for(6)
   (asked, sweeping) = if first.is_visible(question) { (first, second) } else { (second, first) }
   expect asked.is_visible(question) and score(asked) == [82705, 0]
-  expect not sweeping.is_visible(question) and score(sweeping)[1] == 1
+  expect not sweeping.is_visible(question) and strokes(sweeping) == 1
 
   (early, late) = if each(true, false) { (first, second) } else { (second, first) }
   early.key_up("space")
@@ -125,12 +126,11 @@ test "of two brushes that go down together, one sweeps and is saved, and the oth
 
 test "the finger that brings up the question doesn't answer it by lifting" {
   set_time_limit(5m)
-  tab = open_blank_tab()
+  tab = exact_tab()
   tab.add_touch_screen()
-  tab.set_frame_rate(10)
   tab.resize(390, 800)
   tab.visit("/?picture=7")
-  tab.store(:local, "sweep/7", text_of(7, first_stroke()))
+  store_sweep(tab, 7, first_stroke())
   tab.press("space")
   glide_for(3)
   answer = tab.bounding_box("Carry on")
@@ -155,7 +155,7 @@ test "a stroke puts another tab behind from its first frame, between two regular
   first.press("space")
   glide_for(3)
   second.click("Pour")
-  expect stored_head(second)?.progress.strokes == 2
+  expect saved_strokes(second, 7) == 2
 }
 
 test "a damaged sweep puts no tab behind" {
@@ -181,10 +181,10 @@ test "whatever is done in whichever tab, later work goes only by a yes to starti
   set_time_limit(15m)
   var rng = random.new(each(1..=3)), saved: Work = []
   var players = List.filled_by(3, _ => Player { tab: open_exactly("/?picture=7") })
-  for turn in 0..30 {
+  for move in 0..30 {
     edit player = players[rng.below(players.size)]
     (tab, is_behind) = (player.tab, player.is_behind(saved))
-    before = stored_head(tab)?.brushing
+    before = saved_sweep(tab, 7)?.head.brushing
     deed = if rng.below(3) == 0 { Deed.tap } else { Deed.all[rng.below(Deed.all.size)] }
     match deed {
       :tap | :tap_and_carry_on => {
@@ -192,7 +192,7 @@ test "whatever is done in whichever tab, later work goes only by a yes to starti
         glide_for(3)
         expect tab.is_visible(question) == is_behind
         if not is_behind {
-          player.tray.push(turn)
+          player.tray.push(move)
           (saved, player.seen) = (copy player.tray, copy player.tray)
         } else if deed == :tap {
           tab.click("Not now")
@@ -229,8 +229,8 @@ test "whatever is done in whichever tab, later work goes only by a yes to starti
       }
     }
 
-    expect players.all(one => score(one.tab)[1] == one.tray.size)
-    expect (stored_head(tab)?.progress.strokes else 0) == saved.size
-    if is_behind and deed != :start_over { expect stored_head(tab)?.brushing == before }
+    expect players.all(one => strokes(one.tab) == one.tray.size)
+    expect (saved_strokes(tab, 7) else 0) == saved.size
+    if is_behind and deed != :start_over { expect saved_sweep(tab, 7)?.head.brushing == before }
   }
 }

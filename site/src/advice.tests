@@ -130,6 +130,8 @@ test "a follower gathers the whole of picture 12 in four rounds at once, or thre
   expect follower.finishes(Picture(12).sweep(), rounds)
 }
 
+// These three differ only in the lateness and the rounds. Each takes minutes, so they're separate
+// tests, which run side by side. The cases of one test would run one after another.
 test "a follower who holds Hurry gathers a picture of each figure in three rounds, 0.2 seconds late" {
   set_time_limit(30m)
   var follower = Follower(12, resting: :hurrying)

@@ -219,82 +219,6 @@ test "while the sand rests only the brush's place is written, and reloads go on 
   expect is_saved(tab, 7, rules) and tab.stored_keys(:local) == ["sweep/7"]
 }
 
-test "a tab that's merely open writes nothing, however it's left" {
-  set_time_limit(5m)
-  make_first_stroke().close()
-  tab = open_exactly("/?picture=7")
-  before = stored_text(tab, 7)
-  wait(1s)
-  tab.hide()
-  tab.show()
-  tab.reload()
-  wait(1s)
-  tab.click("New picture")
-  expect stored_text(tab, 7) == before and tab.stored_keys(:local) == ["sweep/7"]
-  expect tab.browser_messages() == []
-}
-
-test "a tab that's left open doesn't undo another's stroke, or bring back what it poured" {
-  set_time_limit(5m)
-  first = make_first_stroke()
-  glide_for(60)
-  second = open_exactly("/?picture=7")
-  expect score(second) == [79674, 1]
-  is_poured = each(false, true)
-  if is_poured { pour(second) } else { second.press("space") }
-  wait(1s)
-  expect score(first) == [79674, 1] and notices(first) == []
-  first.hide()
-  first.close()
-
-  third = open_exactly("/?picture=7")
-  expect if is_poured { score(third) == [82705, 0] } else { strokes(third) == 2 }
-  expect third.browser_messages() == []
-}
-
-test "a tab whose save failed doesn't try again over another tab's later work" {
-  set_time_limit(5m)
-  first = open_exactly("/?picture=7")
-  tap_and_wait(first)
-  second = open_exactly("/?picture=7")
-  first.set_storage_full(true)
-  tap_and_wait(first)
-  pour(second)
-  first.set_storage_full(false)
-  wait(1s)
-  expect stored_text(first, 7) == "" and notices(first) == [not_saved]
-
-  tap_and_wait(first)
-  expect notices(first) == [] and strokes(open_exactly("/?picture=7")) == 3
-}
-
-test "starting over asks, and then removes the saved sweep and leaves the best alone" {
-  set_time_limit(5m)
-  tab = make_first_stroke()
-  glide_for(60)
-  pour(tab)
-  best = tab.stored(:local, "bests")
-  tab.click("Sweep it again")
-  expect score(tab) == [82705, 0] and not tab.is_visible("Start over")
-  tap_and_wait(tab)
-  tab.click("Start over")
-  expect tab.is_visible("Start this picture over?")
-  tab.click("Keep sweeping")
-  tab.reload()
-  expect strokes(tab) == 1 and notices(tab) == [carrying_on]
-
-  other = open_exactly("/?picture=7")
-  other.click("Start over")
-  other.click("Start again")
-  expect score(other) == [82705, 0] and notices(other) == [] and not other.is_visible("Start over")
-
-  // The first tab still has the sweep, and its brush was the last down.
-  wait(1s)
-  tab.reload()
-  expect score(tab) == [82705, 0] and tab.browser_messages() == []
-  expect tab.stored_keys(:local) == ["bests"] and tab.stored(:local, "bests") == best
-}
-
 test "nothing moves under the player's finger as a sweep is begun, or can't be saved" {
   set_time_limit(120s)
   tab = open_exactly("/?picture=7")

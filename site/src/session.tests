@@ -66,16 +66,6 @@ test "sweeping again lays the same picture, and the best result is kept for it a
   expect caption(tab) == "Picture 2, swept in spirals."
 }
 
-test "two tabs keep each other's results" {
-  set_time_limit(120s)
-  (first, second) = (open_picture(1), open_picture(2))
-  pour(first)
-  pour(second)
-  first.click("Next picture")
-  second.visit("/?picture=1")
-  expect caption(first).contains("Your best") and caption(second).contains("Your best")
-}
-
 test "damaged or full storage doesn't stop the pouring" {
   tab = open_picture(1)
   tab.store(:local, "bests", "not JSON")

@@ -1,8 +1,11 @@
 import test_tabs { BrowserTab, css, open_tab, wait }
 import ./helpers/canvases { is_coral }
 import ./helpers/player {
-  advice, heaped, is_lowered, open_picture, open_unsaved, pour, strays, strokes,
+  advice, caption, heaped, is_lowered, open_picture, open_resumed, open_unsaved, pour, strays,
+  strokes,
 }
+import ./helpers/sweeps { swept_up }
+import ./tray { Spot }
 
 with test_tabs
 
@@ -95,6 +98,29 @@ test "pouring gives the stream the heap, and ends the sweeping" {
   wait(1s)
   expect strays(tab) == left and heaped(tab) == heap
   expect strokes(tab) == 0
+}
+
+test "a heap with every grain is poured with words of its own" {
+  set_time_limit(120s)
+  tab = open_resumed(7, swept_up(7, [], strokes: 40))
+  expect advice(tab) == "Every grain is in the heap."
+  tab.click("Pour into the stream")
+  expect tab.is_visible("Every grain will go with it.")
+  tab.click("Pour")
+  expect tab.texts(css("h1")) == ["Not a grain is left"]
+  expect tab.has_text(css("main > header"), "The stream takes 91,857 grains")
+  expect caption(tab).ends_with("Your best is 0 strays in 40 strokes.")
+}
+
+test "a heap that lacks one grain is poured with words in the singular" {
+  set_time_limit(120s)
+  tab = open_resumed(7, swept_up(7, [Spot { x: 200, y: 0 }], strokes: 40))
+  tab.click("Pour into the stream")
+  expect tab.is_visible("This ends the sweeping, with 1 grain still astray.")
+  tab.click("Pour")
+  expect tab.texts(css("h1")) == ["Almost nothing is left"]
+  expect tab.has_text(css("main > header"), "The stream takes 91,856 grains")
+  expect caption(tab).ends_with("Your best is 1 stray in 40 strokes.")
 }
 
 test "the stream shows sand in the bowl, and later shows it gone" {

@@ -1,8 +1,8 @@
 import random
 import test_tabs { BrowserTab, css, wait }
 import ./helpers/player {
-  glide_for, is_lowered, make_first_stroke, open_exactly, open_picture, open_unsaved, pour, score,
-  strays, strokes,
+  advice, glide_for, is_lowered, make_first_stroke, open_exactly, open_picture, open_unsaved, pour,
+  score, strays, strokes,
 }
 import ./helpers/storage { saved_sweep, store_sweep }
 import ./helpers/sweeps { first_stroke, play }
@@ -129,6 +129,17 @@ test "every press that's heeded lowers the brush and nothing else does, however 
 
     expect strokes(tab) == model.strokes and is_lowered(tab) == not model.holding.is_empty()
   }
+}
+
+test "a right click doesn't lower the brush, and nor does Space with Alt or Meta" {
+  set_time_limit(120s)
+  tab = open_exactly("/?picture=7")
+  tab.right_click(css(".tray"))
+  tab.right_click("Hold to sweep")
+  tab.press("alt+space")
+  tab.press("meta+space")
+  wait(1s)
+  expect score(tab) == [82705, 0]
 }
 
 test "two taps in the same instant are one stroke" {
@@ -325,4 +336,17 @@ test "for half a second after any change under the pointer, only the keys lower 
   release(tab, :finger_on_tray)
   wait(300ms)
   expect not is_lowered(tab) and strokes(tab) == before + 1
+}
+
+// Picture 7's call to hold begins at step 87, which a hurried brush reaches in 24 moments.
+test "the mouse can hold Hurry at once, even just as a picture is laid" {
+  set_time_limit(120s)
+  tab = open_exactly("/?picture=6")
+  tab.click("New picture")
+  tab.hover("Hold to hurry")
+  tab.pointer_down()
+  glide_for(21)
+  expect advice(tab) == "Let it glide for now."
+  glide_for(3)
+  expect advice(tab) == "About to turn inward. Hold to gather." and strokes(tab) == 0
 }

@@ -4,7 +4,9 @@ import ./helpers/player {
   carrying_on, exact_tab, glide_for, heaped, hold_for, is_lowered, make_first_stroke, not_saved,
   notices, open_exactly, pour, score, strokes, tap_and_wait,
 }
-import ./helpers/storage { is_saved, saved_strokes, saved_sweep, store_sweep, stored_text }
+import ./helpers/storage {
+  brush_step, is_saved, saved_strokes, saved_sweep, store_sweep, stored_text,
+}
 import ./helpers/sweeps { first_stroke, play, stroke_on_petals, text_of }
 
 with test_tabs
@@ -219,6 +221,33 @@ test "while the sand rests only the brush's place is written, and reloads go on 
   expect is_saved(tab, 7, rules) and tab.stored_keys(:local) == ["sweep/7"]
 }
 
+// The first stroke, and then 600 moments, by which time the brush's place is saved by itself.
+fn leave_a_resting_sweep() {
+  tab = make_first_stroke()
+  glide_for(600)
+  tab.close()
+}
+
+test "an address with zeros before the number, or with no number, resumes the sweep" {
+  set_time_limit(5m)
+  leave_a_resting_sweep()
+  for address in ["/?picture=007", "/?picture=sand"] {
+    tab = open_exactly(address)
+    expect score(tab) == [79674, 1] and tab.address() == "/?picture=7"
+    tab.close()
+  }
+}
+
+test "a sweep still resumes if only the brush's place is damaged, and nothing is said of that" {
+  set_time_limit(5m)
+  leave_a_resting_sweep()
+  tab = exact_tab()
+  place = tab.stored(:local, "glide/7") else panic("the brush has glided over resting sand")
+  tab.store(:local, "glide/7", place[..20])
+  tab.visit("/?picture=7")
+  expect score(tab) == [79674, 1] and notices(tab) == [carrying_on]
+}
+
 test "nothing moves under the player's finger as a sweep is begun, or can't be saved" {
   set_time_limit(120s)
   tab = open_exactly("/?picture=7")
@@ -242,13 +271,6 @@ test "Back resumes the saved sweep, and not an older one that the browser had ke
   tab.back()
   wait(1s)
   expect strokes(tab) == 2 and notices(tab) == [carrying_on] and tab.browser_messages() == []
-}
-
-// Hiding the tab saves that very moment.
-fn brush_step(tab: BrowserTab) -> Int? {
-  tab.hide()
-  tab.show()
-  saved_sweep(tab, 7)?.head.progress.step
 }
 
 test "Back and Forward go on from where the brush was last saved, by whichever page" {

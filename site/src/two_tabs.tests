@@ -2,10 +2,10 @@
 import random
 import test_tabs { BrowserTab, css, wait }
 import ./helpers/player {
-  caption, carrying_on, entries, exact_tab, glide_for, is_lowered, make_first_stroke, not_saved,
-  notices, open_exactly, open_picture, pour, score, strokes, tap_and_wait,
+  caption, carrying_on, entries, exact_tab, glide_for, hold_for, is_lowered, make_first_stroke,
+  not_saved, notices, open_exactly, open_picture, pour, score, strays, strokes, tap_and_wait,
 }
-import ./helpers/storage { saved_strokes, saved_sweep, store_sweep, stored_text }
+import ./helpers/storage { brush_step, saved_strokes, saved_sweep, store_sweep, stored_text }
 import ./helpers/sweeps { first_stroke, play, text_of }
 
 with test_tabs
@@ -38,6 +38,61 @@ test "a press in a forgotten tab asks, and only a yes takes up the other tab's s
   expect not tab.is_visible(question) and strokes(tab) == 2
   tab.reload()
   expect strokes(tab) == 2
+}
+
+test "a yes takes up whatever is saved by then, though that changed while the question was open" {
+  set_time_limit(5m)
+  tab = open_exactly("/?picture=7")
+  other = make_first_stroke()
+  glide_for(60)
+  tab.press("space")
+  glide_for(3)
+  expect tab.is_visible(question)
+  if each(true, false) {
+    pour(other)
+    tab.click("Carry on")
+    expect score(tab) == [82705, 0] and notices(tab) == []
+    expect caption(tab).ends_with("Your best is 79,674 strays in 1 stroke.")
+  } else {
+    other.press("space")
+    glide_for(60)
+    tab.click("Carry on")
+    expect score(tab) == [strays(other), 2]
+  }
+}
+
+test "a forgotten tab can hurry and go on to a new picture unasked, and saves nothing" {
+  set_time_limit(5m)
+  tab = open_exactly("/?picture=7")
+  sweep_in_another_tab()
+  tab.key_down("right")
+  wait(1s)
+  tab.key_up("right")
+  expect tab.count(css("dialog")) == 0
+  tab.click("New picture")
+  expect tab.count(css("dialog")) == 0
+  expect tab.address() == "/?picture=8" and score(tab) == [84558, 0]
+  expect saved_sweep(tab, 7)?.head.progress.step == 255 and saved_strokes(tab, 7) == 1
+}
+
+test "a tab that's behind lists the later sweep, but choosing that only closes the list" {
+  set_time_limit(5m)
+  first = make_first_stroke()
+  glide_for(60)
+  expect brush_step(first) == 255
+  second = open_exactly("/?picture=7")
+  glide_for(75)
+  hold_for(second, 90)
+  glide_for(600)
+
+  first.click("My pictures")
+  expect entries(first, "under-way") == ["Picture 7 76,542 strays, 2 strokes"]
+  first.click(css(".under-way button"))
+  expect first.count(css("dialog")) == 0 and score(first) == [79674, 1]
+  tap_and_wait(first)
+  expect first.is_visible(question)
+  first.click("Carry on")
+  expect score(first) == [76542, 2]
 }
 
 test "pouring in a forgotten tab records its own result, and leaves the saved sweep alone" {

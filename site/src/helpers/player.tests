@@ -1,5 +1,8 @@
 // What a player does in a test tab, and what they read there.
 import test_tabs { BrowserTab, becomes_true, css, open_blank_tab, wait }
+import ../picture { Number }
+import ../sweep { Sweep }
+import ./storage { store_sweep }
 
 // Twenty frames a second keeps the game at its full speed, and makes a test cheaper.
 pub fn open_picture(number: Int) -> BrowserTab {
@@ -27,6 +30,14 @@ pub fn exact_tab() -> BrowserTab {
 pub fn open_exactly(address: Str) -> BrowserTab {
   tab = exact_tab()
   tab.visit(address)
+  tab
+}
+
+// Opens a picture on a saved sweep of it.
+pub fn open_resumed(number: Number, game: Sweep) -> BrowserTab {
+  tab = exact_tab()
+  store_sweep(tab, number, game)
+  tab.visit("/?picture={number}")
   tab
 }
 

@@ -40,3 +40,10 @@ pub fn is_saved(tab: BrowserTab, number: Number, rules: Sweep) -> Bool {
   saved = saved_sweep(tab, number) else return false
   saved.grains == rules.sand.grains and saved.head.progress == rules.progress()
 }
+
+// The step at which picture 7's brush is, in the tab that saves it. Hiding that saves at once.
+pub fn brush_step(tab: BrowserTab) -> Int? {
+  tab.hide()
+  tab.show()
+  saved_sweep(tab, 7)?.head.progress.step
+}

@@ -4,7 +4,7 @@ import ../grain { Color, Grain }
 import ../picture { Number, Picture }
 import ../sand { Sand }
 import ../snapshot { Brushing, Head }
-import ../sweep { Hand, Sweep }
+import ../sweep { Hand, Progress, Sweep }
 import ../tray { Spot }
 
 // Keeps each hand for its number of moments.
@@ -25,6 +25,19 @@ pub fn first_stroke(on: Picture = Picture(7)) -> Sweep {
 // The same on a picture as it was laid before it had a rim of its own.
 pub fn stroke_on_petals(number: Number) -> Sweep {
   first_stroke(on: Picture { ..Picture(number), rim: :petals })
+}
+
+// A picture's own grains at rest, with a stray on each of these spots and all the others in the
+// ring. It takes the place of minutes of play.
+pub fn swept_up(number: Number, strays: [Spot], strokes: Int = 1) -> Sweep {
+  var grains = List<Grain>()
+  for i, own in Picture(number).grains() {
+    in_heap = Spot { x: i % 150 - 75, y: i / 150 % 150 - 75 }
+    grains.push(Grain(own.color, strays.get(i) else in_heap))
+  }
+
+  progress = Progress { step: 0, strokes, turn: 0, calm_moments: 12 }
+  Picture(number).resume(grains, progress) else panic("these are the picture's own grains")
 }
 
 // A fresh sweep of any grains, in place of a picture's.

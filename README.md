@@ -235,8 +235,7 @@ the bests, or the whole game being swapped for an earlier copy. Only the tests l
 - That every press lowers the brush, apart from the dropped taps and the half second for double
   clicks, and nothing else does. Drawn runs of holds, taps, questions and new pictures are compared
   with a model of those rules.
-- That circles are drawn round two strays and round 150, and not round 151. A test opens the page on
-  such sand through `staging.stet`, which gives a player the picture's own.
+- That circles are drawn round two strays and round 150, and not round 151.
 - That the page plays the rules' game: for one run of keys, its figures and its recorded best are
   exactly the rules'. In every page test that pours, the stream's sand is compared with the heap.
 - That the page waits. An untouched picture, a begun one and each open question are left for ten
@@ -264,7 +263,7 @@ The page is all in site/src.
 | What a picture's number decides | `picture`, `pattern`, `motifs`, `palettes`, `figures` |
 | The page's state | `session`, `holds`, `saving` |
 | What's seen and heard | `app`, `readouts`, `advice`, `sound`, `stream`, and each `_view`, `_art` and `_pixels` file |
-| For the tests | `follower`, `staging` |
+| For the tests | `follower` |
 
 The page uses Stet's look, dialog and icons. It leaves widgets/shortcuts, which runs a command when a
 key is pressed, because both of the game's keys act for as long as they're held. It leaves

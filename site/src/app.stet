@@ -11,11 +11,8 @@ import ./readouts
 import ./saving
 import ./session
 import ./sound
-import ./staging { Staging, Unstaged }
 import ./stream_view { Stream }
 import ./tray_view { Tray }
-
-with Staging = Unstaged {}
 
 // These cover every handler, task and timer of the page, including any that's added later.
 

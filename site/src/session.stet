@@ -3,15 +3,13 @@ import browser
 import router
 import storage
 import widgets/dialog
-import ./grain { Color, Grain }
+import ./grain { Color }
 import ./holds
 import ./picture { Number, Picture }
 import ./pouring { Pouring }
-import ./sand { Sand }
 import ./saving
 import ./scores { Bests, Score }
 import ./snapshot
-import ./staging { Staging }
 import ./sweep { Sweep }
 
 // A moment is a sixtieth of a second, however fast the screen is.
@@ -51,10 +49,7 @@ pub live all_bests = @bests.value
 pub live best = @all_bests.by_picture.get(@picture.number)
 
 // This is only for the page's first moment. Any later game comes from `lay`.
-fn opening_game() -> Sweep {
-  spots = Staging.spots() else return resumed_or_fresh(@picture)
-  Sweep(Sand(spots.map(spot => Grain(:pale, spot))), @picture.route.path())
-}
+fn opening_game() -> Sweep { resumed_or_fresh(@picture) }
 
 fn resumed_or_fresh(opened: Picture) -> Sweep { saving.resumed(opened) else opened.sweep() }
 

@@ -1,8 +1,8 @@
 import test_tabs { BrowserTab, TestColor, css, wait }
 import ./helpers/canvases { color_of, is_coral, shows_tips }
-import ./helpers/player { gather, open_exactly, open_picture, strays }
+import ./helpers/player { gather, open_exactly, open_picture, open_resumed, strays }
+import ./helpers/sweeps { swept_up }
 import ./picture { Picture }
-import ./staging { Staging }
 import ./tray { Spot }
 
 with test_tabs
@@ -91,15 +91,6 @@ fn count_sand(tab: BrowserTab, x: Int, y: Int) -> Int {
     .count(color => color.a > 0)
 }
 
-type Staged { strays: List<Spot> = [] }
-
-// The heap is there because the path is shaded by the share of the sand that's astray.
-Staged is Staging {
-  fn spots(self) -> List<Spot>? {
-    @strays + List.filled_by(2500, i => Spot { x: i % 50 * 3 - 75, y: i / 50 * 3 - 75 })
-  }
-}
-
 // On how many of a spot's four sides there's a pale line, about 14 spots away.
 fn sides_circled(tab: BrowserTab, spot: Spot) -> Int {
   [(1, 0), (0, 1), (-1, 0), (0, -1)].count(((dx, dy)) => {
@@ -110,9 +101,9 @@ fn sides_circled(tab: BrowserTab, spot: Spot) -> Int {
   })
 }
 
-test "a circle is drawn round each of two strays, and not elsewhere" with Staging = Staged {} {
-  Staging.strays = [Spot { x: 200, y: -50 }, Spot { x: -120, y: 260 }]
-  tab = open_picture(1)
+test "a circle is drawn round each of two strays, and not elsewhere" {
+  set_time_limit(120s)
+  tab = open_resumed(1, swept_up(1, [Spot { x: 200, y: -50 }, Spot { x: -120, y: 260 }]))
   wait(200ms)
   expect strays(tab) == 2
   expect sides_circled(tab, Spot { x: 200, y: -50 }) == 4
@@ -121,15 +112,14 @@ test "a circle is drawn round each of two strays, and not elsewhere" with Stagin
   expect sides_circled(tab, Spot { x: 260, y: -120 }) == 0
 }
 
-test "150 strays are all circled, and 151 aren't at all" with Staging = Staged {} {
+test "150 strays are all circled, and 151 aren't at all" {
   set_time_limit(5m)
   count = each(150, 151)
 
   // These are clear of the path. Two or three strays lie close to each, and share its circle.
   places = List.filled_by(75, i => Spot { x: i % 15 * 32 - 224, y: -130 - i / 15 * 32 })
-  Staging.strays =
-    List.filled_by(count, i => Spot { x: places[i % 75].x + i / 75, y: places[i % 75].y })
-  tab = open_picture(1)
+  spots = List.filled_by(count, i => Spot { x: places[i % 75].x + i / 75, y: places[i % 75].y })
+  tab = open_resumed(1, swept_up(1, spots))
   wait(200ms)
   expect strays(tab) == count
   for place in places {

@@ -13,15 +13,9 @@ pub data Bests { by_picture: Map<Int, Score> = Map() }
 Bests is Json
 
 pub fn Bests.record(edit self, picture: Int, score: Score) {
-  // The picture's best is this score or the one before, and neither had fewer strays.
+  // The picture's best is this score or the one before.
   claim @by_picture.get(picture) is some(best)
-    and best.strays <= score.strays
     and (best == score or (old @by_picture).get(picture) == best)
-  claim every number, before in old @by_picture {
-    @by_picture.get(number) is some(best)
-      and best.strays <= before.strays
-      and (number == picture or best == before)
-  }
 
   // Of the two, it's the one with fewer strays, and on a tie the one with fewer strokes.
   claim every rival in [score, (old @by_picture).get(picture) else score] {
@@ -29,7 +23,11 @@ pub fn Bests.record(edit self, picture: Int, score: Score) {
       and (best.strays, best.strokes) <= (rival.strays, rival.strokes)
   }
 
-  // No other picture gains a best.
+  // No other picture's best is changed, lost or gained.
+  claim every number, before in old @by_picture {
+    number == picture or @by_picture.get(number) == before
+  }
+
   claim every number, _ in @by_picture { number == picture or (old @by_picture).has(number) }
 
   if @by_picture.get(picture) is some(best) and not score.beats(best) { return }

@@ -54,8 +54,10 @@ pub spec fn may_push(pose: Pose, load: Int, from: Spot, to: Spot) -> Bool {
     // The brush pushes, and never pulls.
     and pose.ahead(to) > 0
     and if not pose.is_inward() {
+      // An outward stroke never brings a grain nearer the center.
       to.remoteness() >= from.remoteness()
     } else if load <= 3000 {
+      // An inward one that isn't full loses no ground, and pushes nothing past the brush's edges.
       to.remoteness() <= from.remoteness() and pose.aside(to).abs() <= 66 * unit
     } else {
       // A full brush sheds its sand toward the nearer edge.
@@ -71,14 +73,6 @@ pub spec fn may_push(pose: Pose, load: Int, from: Spot, to: Spot) -> Bool {
 // slips under the bristles.
 pub fn push(pose: Pose, load: Int, from: Spot, depth: u32, luck: Luck) -> Spot? {
   claim if result is some(to) { may_push(pose, load, from, to) }
-
-  // An inward stroke that isn't full loses no ground, and pushes nothing past the brush's edges.
-  claim if result is some(to) and pose.is_inward() and load <= capacity {
-    to.remoteness() <= from.remoteness() and pose.spans(to)
-  }
-
-  // An outward stroke never brings a grain nearer the center.
-  claim if result is some(to) and not pose.is_inward() { to.remoteness() >= from.remoteness() }
 
   if luck.third >= grip(pose, from, depth) { return none }
   aside = F64(pose.aside(from)) / F64(unit)

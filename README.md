@@ -258,7 +258,7 @@ The page is all in site/src.
 
 | | |
 |-|-|
-| The rules | `tray`, `grain`, `brush`, `strokes`, `load`, `piles`, `sand`, `path`, `sweep`, `tally`, `pouring`, `scores`, `marks`, `listing` |
+| The rules | `tray`, `grain`, `brush`, `strokes`, `load`, `piles`, `sand`, `path`, `turns`, `sweep`, `tally`, `pouring`, `scores`, `marks`, `listing` |
 | A sweep as it's saved | `snapshot` |
 | What a picture's number decides | `picture`, `pattern`, `motifs`, `palettes`, `figures` |
 | The page's state | `session`, `holds`, `saving` |

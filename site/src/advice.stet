@@ -1,6 +1,7 @@
 // What the page says about the brush.
 import ./strokes
 import ./sweep { Hand, Sweep }
+import ./turns { heads_in, is_inward_at, is_turn_coming }
 
 pub table Advice | words: Str {
   wait           | "Let it glide for now."
@@ -14,22 +15,21 @@ pub table Advice | words: Str {
   done           | "Every grain is in the heap."
 }
 
-// A person needs this many moments to read the advice, and then press or let go.
-const moments_to_react = 20
+// The advice changes this many steps before a turn. At a step a moment, that's the third of a
+// second that a person needs to read it, and then press or let go.
+const warning_steps = 20
 
 // The warning is longer at the center, where a brush that's lifted late knocks sand out of a full
 // ring. At 30, a quick player lifts too soon to finish in four rounds.
-const moments_before_center = 27
-
-spec fn heads_in(game: Sweep, after: Int) -> Bool {
-  game.path.poses[(game.step + after) % game.path.poses.size].is_inward()
-}
+const warning_steps_at_center = 27
 
 pub fn advice_for(game: Sweep, hand: Hand) -> Advice {
   spec is_done = hand != :lowering and game.tally.strays == 0
-  spec is_coming = not heads_in(game, 0) and any after in 1..=20 { heads_in(game, after) }
+  spec is_coming = is_turn_coming(game.path, game.step)
   spec is_at_center = game.path.poses[game.step].at.is_in_ring()
-  spec has_time = every after in 0..=(if is_at_center { 27 } else { 20 }) { heads_in(game, after) }
+  spec has_time = every after in 0..=(if is_at_center { 27 } else { 20 }) {
+    heads_in(game.path, game.step + after)
+  }
 
   // The page calls for the brush to be down from a third of a second before it turns inward, until
   // as long before it turns outward, or 27 steps at the center. So a player who takes a third
@@ -42,12 +42,12 @@ pub fn advice_for(game: Sweep, hand: Hand) -> Advice {
   if hand != :lowering and game.tally.strays == 0 { return :done }
 
   pose = game.pose()
-  is_inward_soon = any after in 1..=moments_to_react { game.pose(after: after).is_inward() }
+  is_inward_soon = any after in 1..=warning_steps { is_inward_at(game.path, game.step + after) }
   if is_inward_soon and not pose.is_inward() { return :ready }
 
-  warning = if pose.at.is_in_ring() { moments_before_center } else { moments_to_react }
-  stays_inward = every after in 0..=warning { game.pose(after: after).is_inward() }
-  prove stays_inward == has_time and pose.is_inward() == heads_in(game, 0)
+  warning = if pose.at.is_in_ring() { warning_steps_at_center } else { warning_steps }
+  stays_inward = every after in 0..=warning { is_inward_at(game.path, game.step + after) }
+  prove stays_inward == has_time and pose.is_inward() == heads_in(game.path, game.step)
   if hand != :lowering {
     return if stays_inward { :lower } else { :wait }
   }

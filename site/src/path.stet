@@ -41,12 +41,6 @@ pub fn Path.of(take poses: List<Pose>) -> Path? {
   if is_loop(poses) and covers_tray(poses) { Path { poses } } else { none }
 }
 
-// Whether the brush heads inward at a step, and didn't at the one before. The steps go round.
-pub fn Path.turns_inward(self, step: Int) -> Bool {
-  size = @poses.size
-  @poses[step.floor_mod(size)].is_inward() and not @poses[(step - 1).floor_mod(size)].is_inward()
-}
-
 fn is_loop(poses: [Pose]) -> Bool {
   if poses.is_empty() { return false }
   for i in 1..poses.size {

@@ -8,14 +8,10 @@ import ./piles { cell_of, depth_at }
 import ./sand { Sand, is_brushed, is_crowded_off }
 import ./tally { Tally }
 import ./tray { Spot }
+import ./turns { is_near_turn, is_turn_coming }
 
 // What the player is doing with the brush. It can be hurried only while it's lifted.
 pub type Hand = lifting | lowering | hurrying
-
-// Hurry eases off from this many steps before an inward turn, until this many after it. That leaves
-// a player the whole warning, and a little longer to press.
-const eased_before_turn = 24
-const eased_after_turn = 11
 
 // Once no grain has moved for this many moments, the sand is left alone until it's brushed again.
 const moments_to_settle = 12
@@ -100,20 +96,10 @@ pub fn Sweep.pose(self, after: Size = 0) -> Pose { @path.poses[(@step + after) %
 
 // How many steps the brush would take in the next moment.
 pub fn Sweep.steps(self, hand: Hand) -> Size {
-  // It takes one, or four in a hurry, unless it's from 24 steps before an inward turn to 11 after.
-  spec is_near_turn = any turn in @step - 11..=@step + 24 { @path.turns_inward(turn) }
-  claim result == if hand == :hurrying and not is_near_turn { 4 } else { 1 }
+  claim result == if hand == :hurrying and not is_near_turn(@path, @step) { 4 } else { 1 }
   claim every skipped in 1..result { not is_turn_coming(@path, @step + skipped) }
 
-  if hand != :hurrying { return 1 }
-  (from, to) = (@step - eased_after_turn, @step + eased_before_turn)
-  if any turn in from..=to { @path.turns_inward(turn) } { return 1 }
-
-  prove every step in @step + 1..@step + 4 { not is_turn_coming(@path, step) } by {
-    if not heads_in(@path, step) { stays_outward(@path, step, step + 20) }
-  }
-
-  4
+  if hand == :hurrying { turns.hurried_pace(@path, @step) } else { 1 }
 }
 
 // A lone grain is easy to miss, so the page points out the strays once there are this few.
@@ -132,27 +118,6 @@ fn Sweep.lowered(self) -> Pose? {
   claim result == if @hand == :lowering { some(@path.poses[@step]) } else { none }
 
   if @hand == :lowering { @pose() } else { none }
-}
-
-spec fn heads_in(path: Path, step: Int) -> Bool {
-  path.poses[step.floor_mod(path.poses.size)].is_inward()
-}
-
-// Whether this is one of the 20 steps before an inward turn, where the page warns of it.
-spec fn is_turn_coming(path: Path, step: Int) -> Bool {
-  not heads_in(path, step) and any later in step + 1..=step + 20 { heads_in(path, later) }
-}
-
-// A brush that isn't heading inward can come to do so only by a turn.
-proof fn stays_outward(path: Path, from: Int, to: Int) {
-  require not heads_in(path, from) and every turn in from + 1..=to { not path.turns_inward(turn) }
-  claim every step in from..=to { not heads_in(path, step) }
-  decreases max(to - from, 0)
-
-  if to > from {
-    stays_outward(path, from, to - 1)
-    prove not heads_in(path, to - 1) and not path.turns_inward(to)
-  }
 }
 
 // Lets a moment pass.

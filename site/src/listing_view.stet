@@ -4,7 +4,7 @@ import widgets/dialog
 import ./listing
 import ./pens
 import ./picture { Number, Picture }
-import ./saving
+import ./saved_sweeps
 import ./scores { Score }
 import ./session
 import ./thumbnail_pixels { spots_in_a_pixel, width }
@@ -12,7 +12,7 @@ import ./thumbnail_pixels { spots_in_a_pixel, width }
 type Image = sand_as_it_lies | whole_pattern
 
 pub view MyPictures() {
-  var begun = saving.under_way()
+  var begun = saved_sweeps.under_way()
   live poured = listing.poured_by_number(session.all_bests)
 
   // These are kept so that they can all be put back at once if the browser wipes their canvases.
@@ -35,7 +35,7 @@ pub view MyPictures() {
     _ = await Window.next_frame()
     picture = Picture(number)
     grains = match image {
-      :sand_as_it_lies => saving.load(number)?.grains else return
+      :sand_as_it_lies => saved_sweeps.load(number)?.grains else return
       :whole_pattern => picture.sketch(spots_in_a_pixel)
     }
 

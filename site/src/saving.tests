@@ -8,6 +8,8 @@ import ./helpers/storage {
   brush_step, is_saved, saved_strokes, saved_sweep, store_sweep, stored_text,
 }
 import ./helpers/sweeps { first_stroke, play, stroke_on_petals, text_of }
+import ./picture { Picture }
+import ./sweep { Sweep }
 
 with test_tabs
 

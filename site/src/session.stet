@@ -7,6 +7,7 @@ import ./grain { Color }
 import ./holds
 import ./picture { Number, Picture }
 import ./pouring { Pouring }
+import ./saved_sweeps
 import ./saving
 import ./scores { Bests, Score }
 import ./snapshot
@@ -21,7 +22,7 @@ const most_moments_in_a_frame = 3.0
 const ms_between_saves = 500.0
 
 pub var picture =
-  Picture(asked_number() else saving.under_way().first()?.number else random_number())
+  Picture(asked_number() else saved_sweeps.under_way().first()?.number else random_number())
 
 pub var game = opening_game()
 
@@ -51,7 +52,7 @@ pub live best = @all_bests.by_picture.get(@picture.number)
 // This is only for the page's first moment. Any later game comes from `lay`.
 fn opening_game() -> Sweep { resumed_or_fresh(@picture) }
 
-fn resumed_or_fresh(opened: Picture) -> Sweep { saving.resumed(opened) else opened.sweep() }
+fn resumed_or_fresh(opened: Picture) -> Sweep { saved_sweeps.resumed(opened) else opened.sweep() }
 
 // An address such as ?picture=12 names a picture.
 fn asked_number() -> Number? { Number.of(try (try router.query("picture")).to_int()) }
@@ -173,7 +174,7 @@ pub fn choose_picture(number: Number) {
 
   // An untouched picture gives way to a sweep of it that another tab has saved meanwhile.
   is_on_tray = number == @picture.number and @pouring is none
-  if is_on_tray and (@game.strokes > 0 or saving.load(number) is none) { return }
+  if is_on_tray and (@game.strokes > 0 or saved_sweeps.load(number) is none) { return }
   offer_picture(Picture(number))
 }
 

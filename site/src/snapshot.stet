@@ -20,7 +20,7 @@ Head is Json { is_saved = true }
 pub data Snapshot { head: Head, grains: List<Grain> }
 
 // Whether this is the same sweep as another, with at most the brush in another place.
-pub fn Head.is_glide_of(self, other: Head) -> Bool {
+pub fn Head.is_same_but_for_step(self, other: Head) -> Bool {
   self == Head { ..other, progress: Progress { ..other.progress, step: @progress.step } }
 }
 

@@ -22,7 +22,7 @@ pub fn saved_sweep(tab: BrowserTab, number: Number) -> Snapshot? {
   var saved = read_sound(try tab.stored(:local, "sweep/{number}"))
   if tab.stored(:local, "glide/{number}") is some(text) {
     place = read_sound(text).head
-    expect place.is_glide_of(saved.head)
+    expect place.is_same_but_for_step(saved.head)
     saved.head = place
   }
 

@@ -67,20 +67,20 @@ claim never uses Bests.record except [session.offer_to_pour]
 claim never uses Storage.set except [
   session.offer_to_pour,
   sound.Switch,
-  saving.take_turn,
+  saving.note_brushing,
   saving.save,
   saving.remove,
 ]
 
-// Only a moment gives a tab its turn to save, apart from getting it back as a picture opens, or as
-// a page returns to a sweep that's just as it left it.
+// Only a moment has a tab start saving, apart from going on with it as a picture opens, or as a
+// page returns to a sweep that's just as it left it.
 claim never uses saving.come_back except [session.reopen_on_return]
-claim never uses saving.take_turn except [session.glide]
+claim never uses saving.note_brushing except [session.glide]
 claim never uses saving.begin except [session.begin_saving, session.lay]
 
-// A tab that's behind neither brushes its sand nor gets the turn.
+// A tab that's behind neither brushes its sand nor starts saving.
 claim before Sweep.advance(_, hand) { hand != :lowering or saving.is_behind returned false }
-claim before saving.take_turn(_) { saving.is_behind returned false }
+claim before saving.note_brushing(_) { saving.is_behind returned false }
 
 // Its sand gives way to the other tab's only after a yes, to a question that only a moment asks.
 claim never uses session.offer_to_carry_on except [session.glide, session.is_asking]
@@ -97,7 +97,9 @@ claim before Pouring.new(_) { dialog.confirm returned true }
 claim before Bests.record(_, _, _) { dialog.confirm returned true }
 
 // Nor is a sweep replaced without a yes, unless saving has just said that it can be left.
-claim before session.lay(_) { dialog.confirm returned true or saving.save returned true }
+claim before session.lay(_) {
+  dialog.confirm returned true or saving.save returned :saved or saving.save returned :skipped
+}
 
 live strays = session.game.tally.strays
 live is_begun = session.game.strokes > 0

@@ -65,8 +65,7 @@ task name_picture_in_address {
   router.replace("?picture={@picture.number}")
 }
 
-// Returns false if leaving the picture now would lose the player's work.
-fn save() -> Bool {
+fn save() -> saving.Outcome {
   saving.save(@picture.number, @game.progress(), head => snapshot.write(head, @game.sand.grains))
 }
 
@@ -74,7 +73,7 @@ task begin_saving { saving.begin(@picture.number, @game.strokes > 0) }
 
 // The browser asks only if this last save fails, so that can't be settled ahead of time.
 task save_on_leaving {
-  window.on_beforeunload(event => if not save() { event.prevent_default() })
+  window.on_beforeunload(event => if save() == :unsaved { event.prevent_default() })
   document.on_visibilitychange(_ => _ = save())
   window.on_pagehide(_ => {
     _ = save()
@@ -88,7 +87,7 @@ task reopen_on_return {
   window.on_pageshow(event => {
     if not event.persisted or @pouring is not none { return }
     saving.come_back(@picture.number)
-    if save() { window.location.reload() }
+    if save() != :unsaved { window.location.reload() }
   })
 }
 
@@ -107,7 +106,7 @@ const unpoured = "The sand that you've gathered won't be poured."
 pub action offer_picture(next: Picture) {
   skip if running
 
-  if save() or await ask("Leave this picture?", unpoured, "Leave it") { lay(next) }
+  if save() != :unsaved or await ask("Leave this picture?", unpoured, "Leave it") { lay(next) }
 }
 
 pub action offer_to_start_over() {
@@ -215,7 +214,7 @@ task pass_time {
 fn glide(moments: F64) {
   @part_moment += moments
   strokes = @game.strokes
-  var is_turn_new = false
+  var has_started_saving = false
   while @part_moment >= 1.0 {
     hand = holds.take_hand()
     if hand == :lowering {
@@ -225,7 +224,7 @@ fn glide(moments: F64) {
         return
       }
 
-      if saving.take_turn(@picture.number) { is_turn_new = true }
+      if saving.note_brushing(@picture.number) { has_started_saving = true }
     }
 
     @game.advance(hand)
@@ -233,5 +232,5 @@ fn glide(moments: F64) {
   }
 
   // Saving at once is what tells another tab that it's behind.
-  if is_turn_new or @game.strokes > strokes { _ = save() }
+  if has_started_saving or @game.strokes > strokes { _ = save() }
 }

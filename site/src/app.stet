@@ -6,6 +6,7 @@ import ./sweep { Sweep }
 import ./pouring { Pouring }
 import ./scores { Bests }
 import ./holds { HoldButton }
+import ./leaving
 import ./listing_view { MyPictures }
 import ./readouts
 import ./saving
@@ -74,7 +75,7 @@ claim never uses Storage.set except [
 
 // Only a moment has a tab start saving, apart from going on with it as a picture opens, or as a
 // page returns to a sweep that's just as it left it.
-claim never uses saving.come_back except [session.reopen_on_return]
+claim never uses saving.come_back except [leaving.reopen_on_return]
 claim never uses saving.note_brushing except [session.glide]
 claim never uses saving.begin except [session.begin_saving, session.lay]
 

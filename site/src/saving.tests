@@ -1,12 +1,6 @@
-import random
-import test_tabs { BrowserTab, css, open_blank_tab, wait }
-import ./helpers/player {
-  carrying_on, exact_tab, glide_for, heaped, hold_for, is_lowered, make_first_stroke, not_saved,
-  notices, open_exactly, pour, score, strokes, tap_and_wait,
-}
-import ./helpers/storage {
-  brush_step, is_saved, saved_strokes, saved_sweep, store_sweep, stored_text,
-}
+import test_tabs { css, open_blank_tab, wait }
+import ./helpers/player { carrying_on, exact_tab, glide_for, heaped, hold_for, is_lowered, leave_a_resting_sweep, make_first_stroke, not_saved, notices, open_exactly, pour, score, strokes, tap_and_wait }
+import ./helpers/storage { is_saved, saved_strokes, saved_sweep, store_sweep, stored_text }
 import ./helpers/sweeps { first_stroke, play, stroke_on_petals, text_of }
 import ./picture { Picture }
 import ./sweep { Sweep }
@@ -223,23 +217,6 @@ test "while the sand rests only the brush's place is written, and reloads go on 
   expect is_saved(tab, 7, rules) and tab.stored_keys(:local) == ["sweep/7"]
 }
 
-// The first stroke, and then 600 moments, by which time the brush's place is saved by itself.
-fn leave_a_resting_sweep() {
-  tab = make_first_stroke()
-  glide_for(600)
-  tab.close()
-}
-
-test "an address with zeros before the number, or with no number, resumes the sweep" {
-  set_time_limit(5m)
-  leave_a_resting_sweep()
-  for address in ["/?picture=007", "/?picture=sand"] {
-    tab = open_exactly(address)
-    expect score(tab) == [79674, 1] and tab.address() == "/?picture=7"
-    tab.close()
-  }
-}
-
 test "a sweep still resumes if only the brush's place is damaged, and nothing is said of that" {
   set_time_limit(5m)
   leave_a_resting_sweep()
@@ -261,101 +238,6 @@ test "nothing moves under the player's finger as a sweep is begun, or can't be s
   glide_for(3)
   expect tab.is_visible("Start over") and notices(tab) == [not_saved]
   expect tab.bounding_boxes(css(".tray, .controls, .panel footer")) == before
-}
-
-test "Back resumes the saved sweep, and not an older one that the browser had kept" {
-  set_time_limit(5m)
-  tab = open_exactly("/?picture=7")
-  tap_and_wait(tab)
-  tab.visit("/?picture=6")
-  tab.click("New picture")
-  tap_and_wait(tab)
-  tab.back()
-  wait(1s)
-  expect strokes(tab) == 2 and notices(tab) == [carrying_on] and tab.browser_messages() == []
-}
-
-test "Back and Forward go on from where the brush was last saved, by whichever page" {
-  set_time_limit(5m)
-  tab = make_first_stroke()
-  glide_for(60)
-  tab.visit("/")
-  glide_for(600)
-  tab.back()
-  expect brush_step(tab) == 855 and score(tab) == [79674, 1] and notices(tab) == [carrying_on]
-  glide_for(60)
-  tab.forward()
-  expect brush_step(tab) == 915 and score(tab) == [79674, 1] and notices(tab) == [carrying_on]
-  glide_for(30)
-  expect brush_step(tab) == 945 and tab.browser_messages() == []
-}
-
-test "however a tab moves through its history, its pages play one unbroken sweep" {
-  set_time_limit(15m)
-  tab = open_exactly("/?picture=7")
-  var rng = random.new(each(1..=2)), rules = Picture(7).sweep(), page = 0, last_page = 0
-  for move in 0..16 {
-    if move == 0 or rng.below(4) == 0 {
-      tab.press("space")
-      glide_for(3)
-      play(edit rules, [(:lowering, 1), (:lifting, 2)])
-    }
-
-    // The sand is still slumping after the shorter of these, and at rest after the longer.
-    moments = [0, 3, 45][rng.below(3)]
-    glide_for(moments)
-    play(edit rules, [(:lifting, moments)])
-    match rng.below(6) {
-      0 => tab.reload()
-      1..=3 if page < last_page => {
-        tab.forward()
-        page += 1
-      }
-      2..=5 if page > 0 => {
-        tab.back()
-        page -= 1
-      }
-      else => {
-        tab.visit("/")
-        (page, last_page) = (page + 1, page + 1)
-      }
-    }
-
-    expect brush_step(tab) == rules.step and is_saved(tab, 7, rules)
-    expect score(tab) == [rules.tally.strays, rules.strokes] and notices(tab) == [carrying_on]
-  }
-}
-
-// Picture 7 with two strokes, of which only the first is saved.
-fn open_half_saved() -> BrowserTab {
-  tab = open_exactly("/?picture=7")
-  tap_and_wait(tab)
-  tab.set_storage_full(true)
-  tap_and_wait(tab)
-  tab
-}
-
-test "Back keeps a stroke that couldn't be saved, and saves it once there's room" {
-  set_time_limit(5m)
-  tab = open_half_saved()
-  tab.visit("/?picture=8")
-  tab.back()
-  expect strokes(tab) == 2 and notices(tab) == [not_saved]
-  tab.set_storage_full(false)
-  wait(1s)
-  expect saved_strokes(tab, 7) == 2 and notices(tab) == []
-}
-
-test "Back gives up a stroke that couldn't be saved, if a later page has saved the sweep since" {
-  set_time_limit(5m)
-  tab = open_half_saved()
-  tab.visit("/")
-  tab.set_storage_full(false)
-  for _ in 0..each(0, 2) { tap_and_wait(tab) }
-  wait(1s)
-  later = (brush_step(tab), score(tab))
-  tab.back()
-  expect (brush_step(tab), score(tab)) == later and notices(tab) == [carrying_on]
 }
 
 test "ten sweeps fit in the browser's own storage" {

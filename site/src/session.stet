@@ -1,8 +1,7 @@
 // The picture that's on the tray, and the game that's being played with it.
-import browser
-import router
 import storage
 import widgets/dialog
+import ./address
 import ./grain { Color }
 import ./holds
 import ./picture { Number, Picture }
@@ -21,8 +20,7 @@ const most_moments_in_a_frame = 3.0
 
 const ms_between_saves = 500.0
 
-pub var picture =
-  Picture(asked_number() else saved_sweeps.under_way().first()?.number else random_number())
+pub var picture = Picture(address.opening_number())
 
 pub var game = opening_game()
 
@@ -54,42 +52,11 @@ fn opening_game() -> Sweep { resumed_or_fresh(@picture) }
 
 fn resumed_or_fresh(opened: Picture) -> Sweep { saved_sweeps.resumed(opened) else opened.sweep() }
 
-// An address such as ?picture=12 names a picture.
-fn asked_number() -> Number? { Number.of(try (try router.query("picture")).to_int()) }
-
-fn random_number() -> Number { 1 + Random.below(9999) }
-
-task name_picture_in_address {
-  restart on @picture.number
-
-  router.replace("?picture={@picture.number}")
-}
-
-fn save() -> saving.Outcome {
+pub fn save() -> saving.Outcome {
   saving.save(@picture.number, @game.progress(), head => snapshot.write(head, @game.sand.grains))
 }
 
 task begin_saving { saving.begin(@picture.number, @game.strokes > 0) }
-
-// The browser asks only if this last save fails, so that can't be settled ahead of time.
-task save_on_leaving {
-  window.on_beforeunload(event => if save() == :unsaved { event.prevent_default() })
-  document.on_visibilitychange(_ => _ = save())
-  window.on_pagehide(_ => {
-    _ = save()
-    saving.leave(@picture.number)
-  })
-}
-
-// Back can bring a page out of the browser's cache just as it was left, though its picture may have
-// been swept further or poured since. It stays only if it has work that still can't be saved.
-task reopen_on_return {
-  window.on_pageshow(event => {
-    if not event.persisted or @pouring is not none { return }
-    saving.come_back(@picture.number)
-    if save() != :unsaved { window.location.reload() }
-  })
-}
 
 fn lay(next: Picture) {
   holds.lift_brush()

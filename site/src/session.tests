@@ -1,8 +1,5 @@
-import test_tabs { BrowserTab, css, open_blank_tab, wait }
-import ./helpers/player {
-  advice, caption, gather, glide_for, heaped, open_exactly, open_picture, open_unsaved, pour, score,
-  strays, strokes,
-}
+import test_tabs { BrowserTab, css, wait }
+import ./helpers/player { advice, caption, gather, glide_for, heaped, open_exactly, open_picture, open_unsaved, pour, score, strays, strokes }
 import ./helpers/sweeps { play }
 import ./sweep { Hand }
 
@@ -12,15 +9,6 @@ with test_tabs
 fn sample(tab: BrowserTab) -> List<Int> {
   middle = tab.bounding_box(css(".sand")).width / 2.0
   List.filled_by(12, i => tab.color_at(css(".sand"), middle + 25.0 * F64(i), middle).r)
-}
-
-test "the page chooses a picture unless the address names one, and a reload keeps it" {
-  tab = open_blank_tab()
-  tab.visit(each("/", "/?picture=0", "/?picture=sand", "/?picture=100000"))
-  number = (tab.address().strip_prefix("/?picture=") else "").to_int() else 0
-  expect 1 <= number <= 9999 and caption(tab).starts_with("Picture {number},")
-  tab.reload()
-  expect caption(tab).starts_with("Picture {number},")
 }
 
 test "an untouched picture is swapped at once, and the new one is drawn" {
@@ -144,41 +132,4 @@ test "the page's game is just the rules' game, given the same hand at each momen
 
   pour(tab)
   expect caption(tab).ends_with("best is {rules.tally.strays.with_commas()} strays in 3 strokes.")
-}
-
-type Stage = untouched | hurried | begun | asked_to_pour | declined | poured | laid_again | left
-
-fn play_until(tab: BrowserTab, stage: Stage) {
-  if stage == :untouched { return }
-  key = if stage == :hurried { "right" } else { "space" }
-  tab.key_down(key)
-  wait(100ms)
-  tab.key_up(key)
-  if stage is :asked_to_pour | :declined { tab.click("Pour into the stream") }
-  if stage == :declined { tab.click("Keep sweeping") }
-  if stage is :poured | :laid_again { pour(tab) }
-  if stage == :laid_again { tab.click("Sweep it again") }
-  if stage == :left {
-    tab.click("New picture")
-    tab.click("Leave it")
-  }
-}
-
-test "the browser asks before the page is left just while there's a sweep to lose" {
-  set_time_limit(5m)
-  stage = each(Stage.all)
-  tab = open_unsaved(1)
-  play_until(tab, stage)
-  expect tab.browser_messages() == []
-  tab.reload()
-  expect tab.browser_messages().size == Int(stage is :begun | :asked_to_pour | :declined)
-}
-
-// Chromium asks at Back as well, but a test's `back` doesn't report that.
-test "it also asks before an unsaved sweep's tab is closed, or sent to another address" {
-  set_time_limit(120s)
-  tab = open_unsaved(1)
-  play_until(tab, :begun)
-  if each(true, false) { tab.close() } else { tab.visit("/?picture=9") }
-  expect open_blank_tab().browser_messages() == ["Leave site?"]
 }

@@ -59,6 +59,13 @@ pub fn make_first_stroke() -> BrowserTab {
   tab
 }
 
+// Makes the first stroke and closes its tab at step 795, long after the sand has come to rest.
+pub fn leave_a_resting_sweep() {
+  tab = make_first_stroke()
+  glide_for(600)
+  tab.close()
+}
+
 pub fn tap_and_wait(tab: BrowserTab) {
   tab.press("space")
   wait(1s)

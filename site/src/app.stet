@@ -8,6 +8,8 @@ import ./scores { Bests }
 import ./holds { HoldButton }
 import ./leaving
 import ./listing_view { MyPictures }
+import ./offers
+import ./questions
 import ./readouts
 import ./saving
 import ./session
@@ -30,43 +32,38 @@ claim never uses holds.take_hand except [session.glide]
 claim never uses holds.drop_tap except [
   holds.take_hand,
   holds.lift_brush,
-  session.ask,
-  session.close_list,
+  questions.ask,
+  questions.close_list,
 ]
 
-claim never uses holds.lift_brush except [session.ask, session.open_list, session.lay]
+claim never uses holds.lift_brush except [questions.ask, questions.open_list, session.lay]
 
 // A pointer is ignored only as a question or the list closes, or a picture is laid. Every question
 // is asked in the one place that sees to that.
-claim never uses holds.ignore_second_click except [session.ask, session.close_list, session.lay]
-claim never uses dialog.confirm except [session.ask]
+claim never uses holds.ignore_second_click except [questions.ask, questions.close_list, session.lay]
+claim never uses dialog.confirm except [questions.ask]
 
 // There's no time limit. Only the player's buttons can replace a sweep or offer to end it.
 claim never uses Sweep.new except [session.opening_game, session.lay]
 claim never uses Sweep.resumed except [session.opening_game, session.lay]
 
 claim never uses session.lay except [
-  session.offer_picture,
-  session.offer_to_start_over,
-  session.carry_on,
+  offers.offer_picture,
+  offers.offer_to_start_over,
+  offers.carry_on,
 ]
 
-claim never uses session.offer_picture except [
-  SweepingChoices,
-  PouredChoices,
-  session.choose_picture,
-  session.is_asking,
-]
+claim never uses offers.offer_picture except [SweepingChoices, PouredChoices, offers.choose_picture]
 
-claim never uses session.choose_picture except [listing_view.Entry, listing_view.NumberField]
-claim never uses session.offer_to_pour except [SweepingChoices, session.is_asking]
-claim never uses session.offer_to_start_over except [SweepingChoices, session.is_asking]
-claim never uses Pouring.new except [session.offer_to_pour]
-claim never uses Bests.record except [session.offer_to_pour]
+claim never uses offers.choose_picture except [listing_view.Entry, listing_view.NumberField]
+claim never uses offers.offer_to_pour except [SweepingChoices]
+claim never uses offers.offer_to_start_over except [SweepingChoices]
+claim never uses Pouring.new except [offers.offer_to_pour]
+claim never uses Bests.record except [offers.offer_to_pour]
 
 // Nothing else can overwrite the saved bests.
 claim never uses Storage.set except [
-  session.offer_to_pour,
+  offers.offer_to_pour,
   sound.Switch,
   saving.note_brushing,
   saving.save,
@@ -84,8 +81,8 @@ claim before Sweep.advance(_, hand) { hand != :lowering or saving.is_behind retu
 claim before saving.note_brushing(_) { saving.is_behind returned false }
 
 // Its sand gives way to the other tab's only after a yes, to a question that only a moment asks.
-claim never uses session.offer_to_carry_on except [session.glide, session.is_asking]
-claim before session.carry_on() { dialog.confirm returned true }
+claim never uses offers.offer_to_carry_on except [session.glide]
+claim before offers.carry_on() { dialog.confirm returned true }
 
 // A saved sweep is removed only after a yes, or as its picture opens without it.
 claim never uses saving.remove except [saving.finish, session.start_over, saving.begin]
@@ -114,7 +111,7 @@ view Page() {
     on.pointerup={sound.wake()}
   >
     if session.pouring is none { <Sweeping/> } else { <Poured/> }
-    if session.is_listing { <MyPictures/> }
+    if questions.is_listing { <MyPictures/> }
     <dialog.ConfirmDialog/>
   </main>
 }
@@ -158,17 +155,17 @@ view Sweeping() {
 // The claims above let this view and `PouredChoices` off, so they hold nothing but buttons.
 view SweepingChoices() {
   <div class="choices">
-    <button class.primary={@strays == 0} on.click={session.offer_to_pour()}>
+    <button class.primary={@strays == 0} on.click={offers.offer_to_pour()}>
       "Pour into the stream"
     </button>
-    <button class="ghost" on.click={session.offer_picture(session.picture.next())}>
+    <button class="ghost" on.click={offers.offer_picture(session.picture.next())}>
       "New picture"
     </button>
   </div>
   <div class="choices minor">
-    <button class="ghost" on.click={session.open_list()}>"My pictures"</button>
+    <button class="ghost" on.click={questions.open_list()}>"My pictures"</button>
     if @is_begun {
-      <button class="ghost" on.click={session.offer_to_start_over()}>"Start over"</button>
+      <button class="ghost" on.click={offers.offer_to_start_over()}>"Start over"</button>
     }
   </div>
 }
@@ -193,13 +190,13 @@ view Poured() {
 
 view PouredChoices() {
   <div class="choices">
-    <button class="primary" on.click={session.offer_picture(session.picture.next())}>
+    <button class="primary" on.click={offers.offer_picture(session.picture.next())}>
       "Next picture"
     </button>
-    <button on.click={session.offer_picture(session.picture)}>"Sweep it again"</button>
+    <button on.click={offers.offer_picture(session.picture)}>"Sweep it again"</button>
   </div>
   <div class="choices minor">
-    <button class="ghost" on.click={session.open_list()}>"My pictures"</button>
+    <button class="ghost" on.click={questions.open_list()}>"My pictures"</button>
   </div>
 }
 

@@ -2,8 +2,10 @@
 import browser
 import widgets/dialog
 import ./listing
+import ./offers
 import ./pens
 import ./picture { Number, Picture }
+import ./questions
 import ./saved_sweeps
 import ./scores { Score }
 import ./session
@@ -43,10 +45,10 @@ pub view MyPictures() {
     put_image(canvas, number, image)
   }
 
-  <dialog.Dialog class="pictures" aria-label="My pictures" on.close={session.close_list()}>
+  <dialog.Dialog class="pictures" aria-label="My pictures" on.close={questions.close_list()}>
     <header>
       <h2>"My pictures"</h2>
-      <button type="button" on.click={session.close_list()}>"Close"</button>
+      <button type="button" on.click={questions.close_list()}>"Close"</button>
     </header>
     <NumberField/>
     if @begun.is_empty() and @poured.is_empty() { <p class="nothing">"Nothing swept yet."</p> }
@@ -81,7 +83,7 @@ view Thumbnail(...canvas) {<canvas ... width={width} height={width} aria-hidden=
 // The claims in app.stet let this view and `NumberField` off, so they have no tasks of their own.
 view Entry(number: Number, detail: Str, children: view()) {
   <li>
-    <button type="button" class="plain" on.click={session.choose_picture(number)}>
+    <button type="button" class="plain" on.click={offers.choose_picture(number)}>
       children()
       <span><strong>"Picture {number}"</strong>" "<small>{detail}</small></span>
     </button>
@@ -96,7 +98,7 @@ view NumberField() {
     on.submit={
       number = listing.typed_number(@typed)
       @is_refused = number is none
-      if number is some(chosen) { session.choose_picture(chosen) }
+      if number is some(chosen) { offers.choose_picture(chosen) }
     }
   >
     <label>

@@ -1,5 +1,8 @@
 import test_tabs { css, open_blank_tab, wait }
-import ./helpers/player { carrying_on, exact_tab, glide_for, heaped, hold_for, is_lowered, leave_a_resting_sweep, make_first_stroke, not_saved, notices, open_exactly, pour, score, strokes, tap_and_wait }
+import ./helpers/player {
+  carrying_on, exact_tab, glide_for, heaped, hold_for, is_lowered, leave_a_resting_sweep,
+  make_first_stroke, not_saved, notices, open_exactly, pour, score, strokes, tap_and_wait,
+}
 import ./helpers/storage { is_saved, saved_strokes, saved_sweep, store_sweep, stored_text }
 import ./helpers/sweeps { first_stroke, play, stroke_on_petals, text_of }
 import ./picture { Picture }

@@ -1,11 +1,12 @@
 // The picture that's on the tray, and the game that's being played with it.
 import storage
-import widgets/dialog
 import ./address
 import ./grain { Color }
 import ./holds
-import ./picture { Number, Picture }
+import ./offers
+import ./picture { Picture }
 import ./pouring { Pouring }
+import ./questions
 import ./saved_sweeps
 import ./saving
 import ./scores { Bests, Score }
@@ -29,9 +30,6 @@ pub var layings = 0
 
 // Once the heap is being poured, the sweeping is over.
 pub var pouring: Pouring? = none
-
-// Whether "My pictures" is open, which counts as a question.
-pub var is_listing = false
 
 // The stream has the heap that the player gathered, for as long as it runs.
 tested claim if @pouring is some(poured) {
@@ -58,7 +56,7 @@ pub fn save() -> saving.Outcome {
 
 task begin_saving { saving.begin(@picture.number, @game.strokes > 0) }
 
-fn lay(next: Picture) {
+pub fn lay(next: Picture) {
   holds.lift_brush()
   @game = resumed_or_fresh(next)
   @picture = next
@@ -68,83 +66,12 @@ fn lay(next: Picture) {
   holds.ignore_second_click()
 }
 
-const unpoured = "The sand that you've gathered won't be poured."
-
-pub action offer_picture(next: Picture) {
-  skip if running
-
-  if save() != :unsaved or await ask("Leave this picture?", unpoured, "Leave it") { lay(next) }
-}
-
-pub action offer_to_start_over() {
-  skip if running
-
-  if await ask("Start this picture over?", unpoured, "Start again") { start_over() }
-}
-
-fn start_over() {
+pub fn start_over() {
   saving.remove(@picture.number)
   lay(@picture)
 }
 
-action offer_to_carry_on() {
-  skip if running
-
-  detail = "This picture has been swept there meanwhile. The sand on this tray won't be kept."
-  if await ask("Carry on from the other tab?", detail, "Carry on", decline: "Not now") {
-    carry_on()
-  }
-}
-
-fn carry_on() { lay(@picture) }
-
-pub action offer_to_pour() {
-  skip if running
-
-  strays = @game.tally.strays
-  detail = if strays == 0 {
-    "Every grain will go with it."
-  } else {
-    "This ends the sweeping, with {strays.with_noun("grain", "grains")} still astray."
-  }
-
-  if await ask("Pour the heap?", detail, "Pour") { end_sweeping() }
-}
-
-// The brush is lifted first, so that the game goes on afterward only from a new press.
-fn ask(question: Str, detail: Str, accept: Str, decline: Str = "Keep sweeping") -> Bool {
-  holds.lift_brush()
-  _ = save()
-  is_yes = await dialog.confirm(question, detail: detail, accept: accept, decline: decline)
-
-  // The dialog should keep every press from the page, but a tap that gets past it isn't kept.
-  holds.drop_tap()
-  holds.ignore_second_click()
-  is_yes
-}
-
-pub fn open_list() {
-  holds.lift_brush()
-  _ = save()
-  @is_listing = true
-}
-
-pub fn close_list() {
-  holds.drop_tap()
-  holds.ignore_second_click()
-  @is_listing = false
-}
-
-pub fn choose_picture(number: Number) {
-  close_list()
-
-  // An untouched picture gives way to a sweep of it that another tab has saved meanwhile.
-  is_on_tray = number == @picture.number and @pouring is none
-  if is_on_tray and (@game.strokes > 0 or saved_sweeps.load(number) is none) { return }
-  offer_picture(Picture(number))
-}
-
-fn end_sweeping() {
+pub fn end_sweeping() {
   @pouring = Pouring(@game.sand.grains)
   (number, score) = (@picture.number, Score { strays: @game.tally.strays, strokes: @game.strokes })
 
@@ -153,17 +80,8 @@ fn end_sweeping() {
   @bests.change(it => it.record(number, score))
 }
 
-fn is_asking() -> Bool {
-  @is_listing
-    or offer_to_pour.running
-    or offer_picture.running
-    or offer_to_start_over.running
-    or offer_to_carry_on.running
-}
-
-// Everything waits while a question is open, so that the figures in it stay true.
 task pass_time {
-  run while not is_asking()
+  run while not questions.is_open
 
   var last_frame = await Window.next_frame(), last_save = last_frame
   loop {
@@ -187,7 +105,7 @@ fn glide(moments: F64) {
     if hand == :lowering {
       if saving.is_behind(@picture.number) {
         @part_moment = 0.0
-        offer_to_carry_on()
+        offers.offer_to_carry_on()
         return
       }
 

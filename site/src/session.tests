@@ -1,5 +1,8 @@
 import test_tabs { BrowserTab, css, wait }
-import ./helpers/player { advice, caption, gather, glide_for, heaped, open_exactly, open_picture, open_unsaved, pour, score, strays, strokes }
+import ./helpers/player {
+  advice, caption, gather, glide_for, heaped, open_exactly, open_picture, open_unsaved, pour, score,
+  strays, strokes,
+}
 import ./helpers/sweeps { play }
 import ./sweep { Hand }
 

@@ -261,7 +261,7 @@ The page is all in site/src.
 | The rules | `tray`, `grain`, `brush`, `strokes`, `load`, `piles`, `sand`, `path`, `turns`, `sweep`, `tally`, `pouring`, `scores`, `marks`, `listing` |
 | A sweep as it's saved | `snapshot`, `saved_sweeps` |
 | What a picture's number decides | `picture`, `pattern`, `motifs`, `palettes`, `figures` |
-| The page's state | `session`, `questions`, `offers`, `address`, `leaving`, `holds`, `saving`, `standing` |
+| The page's state | `session`, `frames`, `questions`, `offers`, `address`, `leaving`, `holds`, `saving`, `standing` |
 | What's seen and heard | `app`, `readouts`, `advice`, `sound`, `stream`, and each `_view`, `_art` and `_pixels` file |
 | For the tests | `follower` |
 

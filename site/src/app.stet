@@ -5,6 +5,7 @@ import ./sand { Sand }
 import ./sweep { Sweep }
 import ./pouring { Pouring }
 import ./scores { Bests }
+import ./frames
 import ./holds { HoldButton }
 import ./leaving
 import ./listing_view { MyPictures }
@@ -23,11 +24,16 @@ import ./tray_view { Tray }
 claim never uses Sand.new except [session.opening_game, session.lay]
 claim never uses Grain.move_to except [Sand.advance]
 claim never uses Sand.advance except [Sweep.advance]
-claim never uses Sweep.advance except [session.glide]
-claim never uses session.glide except [session.pass_time]
+claim never uses Sweep.advance except [session.pass_moment]
+claim never uses session.pass_moment except [frames.sweep_for]
+claim never uses frames.sweep_for except [frames.play_for]
+claim never uses frames.play_for except [frames.pass_time]
+
+// The stream, too, runs only as time passes.
+claim never uses session.pour_for except [frames.play_for]
 
 // Only a moment can use up a tap, and only a question or a new picture can drop one.
-claim never uses holds.take_hand except [session.glide]
+claim never uses holds.take_hand except [frames.sweep_for]
 
 claim never uses holds.drop_tap except [
   holds.take_hand,
@@ -73,15 +79,16 @@ claim never uses Storage.set except [
 // Only a moment has a tab start saving, apart from going on with it as a picture opens, or as a
 // page returns to a sweep that's just as it left it.
 claim never uses saving.come_back except [leaving.reopen_on_return]
-claim never uses saving.note_brushing except [session.glide]
+claim never uses saving.note_brushing except [session.pass_moment]
 claim never uses saving.begin except [session.begin_saving, session.lay]
 
 // A tab that's behind neither brushes its sand nor starts saving.
 claim before Sweep.advance(_, hand) { hand != :lowering or saving.is_behind returned false }
-claim before saving.note_brushing(_) { saving.is_behind returned false }
+claim before saving.note_brushing(_, _) { saving.is_behind returned false }
 
 // Its sand gives way to the other tab's only after a yes, to a question that only a moment asks.
-claim never uses offers.offer_to_carry_on except [session.glide]
+claim never uses offers.offer_to_carry_on except [frames.play_for]
+claim before offers.offer_to_carry_on() { frames.sweep_for returned false }
 claim before offers.carry_on() { dialog.confirm returned true }
 
 // A saved sweep is removed only after a yes, or as its picture opens without it.

@@ -14,6 +14,10 @@ var standing = Standing(none, @tab_name)
 // The time of the latest brushing. It never goes back, even if the device's clock does.
 var latest_ms = 0
 
+// Whether a stroke has begun, or this tab has started saving, since it last tried to save. That
+// can't wait for the regular save, since saving is what tells another tab that it's behind.
+pub var is_urgent = false
+
 // Whether the latest try at saving the sweep that's on the tray failed.
 pub var has_failed = false
 
@@ -45,8 +49,8 @@ pub fn is_behind(number: Number) -> Bool {
   not @standing.knows(found.brushing) and saved_sweeps.load(number) is not none
 }
 
-// The brush is down, in a tab that isn't behind. Returns whether it has only now started saving.
-pub fn note_brushing(number: Number) -> Bool {
+// The brush is down, in a tab that isn't behind.
+pub fn note_brushing(number: Number, is_new_stroke: Bool) {
   claim before Storage.set(area, _, _) { area == :session }
 
   found = saved_sweeps.head_of(number)?.brushing
@@ -54,7 +58,7 @@ pub fn note_brushing(number: Number) -> Bool {
   has_started = @standing.brush(Brushing { tab: @tab_name, at_ms: @latest_ms }, found)
   @opening = none
   if has_started { _ = Storage.set(:session, "tab", @tab_name) }
-  has_started
+  if has_started or is_new_stroke { @is_urgent = true }
 }
 
 pub type Outcome =
@@ -72,6 +76,7 @@ pub fn save(number: Number, progress: Progress, with_sand: fn(Head) -> Text) -> 
     key == "glide/{number}" or (key == "sweep/{number}" and text is not none)
   }
 
+  @is_urgent = false
   found = saved_sweeps.head_of(number)
   brushing = @standing.brushing_to_save(found?.brushing) else {
     return if @has_failed { :unsaved } else { :skipped }

@@ -1,25 +1,16 @@
-// The picture that's on the tray, and the game that's being played with it.
+// The picture that's on the tray, and the game that's being played with it. The claims in
+// app.stet say who may call each function that changes them.
 import storage
 import ./address
 import ./grain { Color }
 import ./holds
-import ./offers
 import ./picture { Picture }
 import ./pouring { Pouring }
-import ./questions
 import ./saved_sweeps
 import ./saving
 import ./scores { Bests, Score }
 import ./snapshot
-import ./sweep { Sweep }
-
-// A moment is a sixtieth of a second, however fast the screen is.
-const moment_ms = 1000.0 / 60.0
-
-// After a long frame or a hidden tab, the game carries on from where it was, and doesn't leap.
-const most_moments_in_a_frame = 3.0
-
-const ms_between_saves = 500.0
+import ./sweep { Hand, Sweep }
 
 pub var picture = Picture(address.opening_number())
 
@@ -37,9 +28,6 @@ tested claim if @pouring is some(poured) {
     color => poured.drops.count(drop => drop == color) == @game.tally.heaped[Int(color)]
   )
 }
-
-// How much of the next moment has gone by, which lets the brush glide between its steps.
-pub var part_moment = 0.0
 
 live bests = storage.slot("bests", Bests {})
 pub live all_bests = @bests.value
@@ -66,6 +54,18 @@ pub fn lay(next: Picture) {
   holds.ignore_second_click()
 }
 
+// Returns false, and lets no moment pass, if the brush would go down in a tab that's behind.
+pub fn pass_moment(hand: Hand) -> Bool {
+  if hand == :lowering {
+    if saving.is_behind(@picture.number) { return false }
+    is_new_stroke = @game.hand != :lowering
+    saving.note_brushing(@picture.number, is_new_stroke)
+  }
+
+  @game.advance(hand)
+  true
+}
+
 pub fn start_over() {
   saving.remove(@picture.number)
   lay(@picture)
@@ -80,42 +80,6 @@ pub fn end_sweeping() {
   @bests.change(it => it.record(number, score))
 }
 
-task pass_time {
-  run while not questions.is_open
-
-  var last_frame = await Window.next_frame(), last_save = last_frame
-  loop {
-    now = await Window.next_frame()
-    moments = min((now - last_frame) / moment_ms, most_moments_in_a_frame)
-    last_frame = now
-    if edit @pouring is some(pouring) { pouring.advance(moments / 60.0) } else { glide(moments) }
-    if now - last_save >= ms_between_saves {
-      _ = save()
-      last_save = now
-    }
-  }
-}
-
-fn glide(moments: F64) {
-  @part_moment += moments
-  strokes = @game.strokes
-  var has_started_saving = false
-  while @part_moment >= 1.0 {
-    hand = holds.take_hand()
-    if hand == :lowering {
-      if saving.is_behind(@picture.number) {
-        @part_moment = 0.0
-        offers.offer_to_carry_on()
-        return
-      }
-
-      if saving.note_brushing(@picture.number) { has_started_saving = true }
-    }
-
-    @game.advance(hand)
-    @part_moment -= 1.0
-  }
-
-  // Saving at once is what tells another tab that it's behind.
-  if has_started_saving or @game.strokes > strokes { _ = save() }
+pub fn pour_for(seconds: F64) {
+  if edit @pouring is some(pouring) { pouring.advance(seconds) }
 }

@@ -1,10 +1,7 @@
 import test_tabs { BrowserTab, css, wait }
 import ./helpers/player {
-  advice, caption, gather, glide_for, heaped, open_exactly, open_picture, open_unsaved, pour, score,
-  strays, strokes,
+  advice, caption, gather, open_picture, open_unsaved, pour, strays, strokes,
 }
-import ./helpers/sweeps { play }
-import ./sweep { Hand }
 
 with test_tabs
 
@@ -109,30 +106,4 @@ test "a question waits as long for its answer, and holds the brush still" {
   expect advice(tab) == before.1
   leave_alone(tab)
   expect (standing(tab), advice(tab)) == before and tab.is_visible("Keep sweeping")
-}
-
-test "the page's game is just the rules' game, given the same hand at each moment" {
-  set_time_limit(5m)
-  var rules = Picture(1).sweep()
-  tab = open_exactly("/?picture=1")
-  holds: [(Str, Hand, Int)] = [
-    ("right", :hurrying, 10),
-    ("space", :lowering, 40),
-    ("shift", :lifting, 5),
-    ("space", :lowering, 5),
-    ("right", :hurrying, 5),
-    ("space", :lowering, 20),
-  ]
-
-  for (key, hand, frames) in holds {
-    tab.key_down(key)
-    glide_for(3 * frames)
-    tab.key_up(key)
-    play(edit rules, [(hand, 3 * frames)])
-    expect score(tab) == [rules.tally.strays, rules.strokes]
-    expect heaped(tab) == rules.tally.heaped
-  }
-
-  pour(tab)
-  expect caption(tab).ends_with("best is {rules.tally.strays.with_commas()} strays in 3 strokes.")
 }

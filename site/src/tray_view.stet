@@ -2,6 +2,7 @@
 // over it, for the brush.
 import browser
 import ./brush_art
+import ./frames
 import ./holds
 import ./pens
 import ./sand_pixels
@@ -62,7 +63,7 @@ fn show_brush(canvas: HTMLCanvasElement) {
     brush_art.draw_ring(pen, session.game, boldness)
     brush_art.circle_strays(pen, session.game.last_strays())
     brush_art.draw_path(pen, session.game, boldness)
-    brush_art.draw_brush(pen, session.game, session.part_moment, lift)
+    brush_art.draw_brush(pen, session.game, frames.part_moment, lift)
 
     now = await Window.next_frame()
     change = (now - last_frame) / lift_ms

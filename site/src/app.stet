@@ -117,7 +117,7 @@ view Page() {
     on.pointerdown={if not event.touch { sound.wake() }}
     on.pointerup={sound.wake()}
   >
-    if session.pouring is none { <Sweeping/> } else { <Poured/> }
+    if session.pouring is none { <SweepingScreen/> } else { <PouredScreen/> }
     if questions.is_listing { <MyPictures/> }
     <dialog.ConfirmDialog/>
   </main>
@@ -131,7 +131,7 @@ fn hear_key(event: KeyEvent) {
   if event.key == "ArrowRight" { holds.press_key(event, :hurrying) }
 }
 
-view Sweeping() {
+view SweepingScreen() {
   <header>
     <h1 tabindex="-1" autofocus={session.layings > 0}>"Sweeping the Sand Picture"</h1>
     <p>
@@ -145,7 +145,7 @@ view Sweeping() {
   </header>
   <div class="stage"><Tray key={session.layings}/><readouts.Notices/></div>
   <div class="panel">
-    <readouts.Score/>
+    <readouts.Scoreboard/>
     <div class="controls">
       <readouts.BrushState/>
       <HoldButton asked={:lowering} class="primary" aria-label="Hold to sweep">
@@ -177,7 +177,7 @@ view SweepingChoices() {
   </div>
 }
 
-view Poured() {
+view PouredScreen() {
   live heaped = session.game.tally.heaped.sum()
 
   <header>
@@ -188,7 +188,7 @@ view Poured() {
   </header>
   <div class="stage"><Stream/></div>
   <div class="panel">
-    <readouts.Score/>
+    <readouts.Scoreboard/>
     <readouts.Heap title="Given to the stream"/>
     <PouredChoices/>
     <footer><readouts.Caption/><sound.Switch/></footer>

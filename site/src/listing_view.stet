@@ -7,7 +7,6 @@ import ./pens
 import ./picture { Number, Picture }
 import ./questions
 import ./saved_sweeps
-import ./scores { Score }
 import ./session
 import ./thumbnail_pixels { spots_in_a_pixel, width }
 
@@ -56,7 +55,7 @@ pub view MyPictures() {
       <h3>"Under way"</h3>
       <ul class="under-way">
         for sweep in @begun {
-          <Entry number={sweep.number} detail="{strays(sweep.score)}, {strokes(sweep.score)}">
+          <Entry number={sweep.number} detail={sweep.score.so_far()}>
             <Thumbnail on.mount={show(element, sweep.number, :sand_as_it_lies)}/>
           </Entry>
         }
@@ -66,7 +65,7 @@ pub view MyPictures() {
       <h3>"Poured"</h3>
       <ul class="poured">
         for entry in @poured {
-          <Entry number={entry.number} detail="Best: {strays(entry.best)} in {strokes(entry.best)}">
+          <Entry number={entry.number} detail="Best: {entry.best.as_result()}">
             <Thumbnail on.mount={show(element, entry.number, :whole_pattern)}/>
           </Entry>
         }
@@ -74,9 +73,6 @@ pub view MyPictures() {
     }
   </dialog.Dialog>
 }
-
-fn strays(score: Score) -> Text { score.strays.with_noun("stray", "strays") }
-fn strokes(score: Score) -> Text { score.strokes.with_noun("stroke", "strokes") }
 
 view Thumbnail(...canvas) {<canvas ... width={width} height={width} aria-hidden="true"></canvas>}
 

@@ -3,13 +3,13 @@ import test_tabs { BrowserTab, TestColor, css, open_blank_tab, wait }
 import ./helpers/canvases { shows_tips }
 import ./helpers/player {
   advice, carrying_on, entries, exact_tab, glide_for, is_lowered, make_first_stroke, notices,
-  open_exactly, pour, score, tap_and_wait,
+  open_exactly, pour, score, strays, strokes, tap_and_wait,
 }
 import ./helpers/storage { store_sweep, stored_text }
 import ./helpers/sweeps { first_stroke }
 import ./palettes
 import ./picture { Picture }
-import ./scores { Bests }
+import ./scores { Bests, Score }
 import ./tray { Spot }
 
 with test_tabs
@@ -46,7 +46,7 @@ test "sweeps are listed last brushed first, and open by the list or by a bare ad
   tab.click("New picture")
   expect score(tab) == [84558, 0]
   tap_and_wait(tab)
-  eighth = "Picture 8 {player.strays(tab).with_commas()} strays, 1 stroke"
+  eighth = "Picture 8 {strays(tab).with_commas()} strays, 1 stroke"
   tab.click("My pictures")
   expect entries(tab, "under-way") == [eighth, "Picture 7 79,674 strays, 1 stroke"]
   expect tab.texts(css("dialog h3")) == ["Under way"] and not tab.is_visible("Nothing swept yet.")
@@ -58,9 +58,7 @@ test "sweeps are listed last brushed first, and open by the list or by a bare ad
   // Looking at a sweep isn't brushing it.
   wait(1s)
   tab.visit("/")
-  expect tab.address() == "/?picture=8"
-    and player.strokes(tab) == 1
-    and tab.browser_messages() == []
+  expect tab.address() == "/?picture=8" and strokes(tab) == 1 and tab.browser_messages() == []
 }
 
 test "a poured picture is listed with its best, and is in both parts once it's begun again" {
@@ -149,7 +147,7 @@ test "the list holds the game, lifts the brush and drops taps, however it's clos
   glide_for(6)
   expect score(tab) == before and advice(tab) == "Let it glide for now."
   tap_and_wait(tab)
-  expect player.strokes(tab) == 2
+  expect strokes(tab) == 2
 }
 
 test "choosing another picture asks first if the sweep can't be saved" {
@@ -163,7 +161,7 @@ test "choosing another picture asks first if the sweep can't be saved" {
     tab.click("My pictures")
     open_number(tab, "9")
     tab.click(answer)
-    expect tab.address() == address and player.strokes(tab) == count
+    expect tab.address() == address and strokes(tab) == count
   }
 }
 
@@ -173,7 +171,7 @@ test "an untouched picture takes up the sweep that another tab has saved, if tha
   store_tapped(tab, 7, 1)
   tab.click("My pictures")
   tab.click(entry("under-way", 7))
-  expect player.strokes(tab) == 1
+  expect strokes(tab) == 1
 }
 
 test "the list works by the keyboard alone" {
@@ -185,7 +183,7 @@ test "the list works by the keyboard alone" {
   for _ in 0..4 { tab.press("tab") }
   tab.press(each("enter", "space"))
   wait(300ms)
-  expect tab.address() == "/?picture=12" and player.strokes(tab) == 0
+  expect tab.address() == "/?picture=12" and strokes(tab) == 0
 
   tab.press_in("My pictures", "enter")
   tab.type("Picture number", "5")

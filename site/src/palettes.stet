@@ -32,8 +32,8 @@ pub table pigment(palette: Palette, color: Color) -> Pigment {
   :dusk    | :fresh => Pigment { name: "Jade", rgb: 0x42b8b0 }
 }
 
-// Its red, green and blue, as CSS's `rgb()` takes them.
-pub fn Pigment.channels(self) -> Text { "{@rgb >> 16} {(@rgb >> 8) & 255} {@rgb & 255}" }
+// Its red, green and blue, each from 0 to 255.
+pub fn Pigment.channels(self) -> (u32, u32, u32) { (@rgb >> 16, (@rgb >> 8) & 255, @rgb & 255) }
 
 // The pigment as a canvas's pixel, with red in the low byte, under a light where 1 is ordinary.
 pub fn Pigment.lit(self, light: F64) -> u32 {
@@ -47,5 +47,6 @@ fn channel(bits: u32, light: F64) -> u32 {
   u32((F64(bits & 255) * light).round().to_int_clamped(0, 255))
 }
 
+expect Pigment { name: "Rust", rgb: 0xc86410 }.channels() == (200, 100, 16)
 expect Pigment { name: "Rust", rgb: 0xc86410 }.lit(1.0) == 0xff1064c8
 expect Pigment { name: "Rust", rgb: 0xc86410 }.lit(2.0) == 0xff20c8ff

@@ -7,7 +7,7 @@ import ./saving
 import ./session
 import ./strokes { capacity }
 
-pub view Score() {
+pub view Scoreboard() {
   live strays = session.game.tally.strays
   live strokes = session.game.strokes
 
@@ -33,12 +33,14 @@ pub view Heap(title: Str) {
 }
 
 view Share(pigment: Pigment, heaped: Int, laid: Int) {
+  (red, green, blue) = pigment.channels()
+
   <li>
     <span>{pigment.name}</span>
     <span class="bar">
       <span
         style.width="{100 * heaped / max(laid, 1)}%"
-        style.background-color="rgb({pigment.rgb >> 16} {(pigment.rgb >> 8) & 255} {pigment.rgb & 255})"
+        style.background-color="rgb({red} {green} {blue})"
       ></span>
     </span>
     <span class="count">{heaped.with_commas()}<small>" of {laid.with_commas()}"</small></span>
@@ -72,9 +74,6 @@ pub view Notices() {
 pub view Caption() {
   <p class="caption">
     "Picture {session.picture.number}, swept in {session.picture.route.figure.name}."
-    if session.best is some(best) {
-      " Your best is {best.strays.with_noun("stray", "strays")}"
-      " in {best.strokes.with_noun("stroke", "strokes")}."
-    }
+    if session.best is some(best) { " Your best is {best.as_result()}." }
   </p>
 }

@@ -9,6 +9,17 @@ pub fn Score.beats(self, other: Score) -> Bool {
   @strays < other.strays or (@strays == other.strays and @strokes < other.strokes)
 }
 
+// How the page words a finished sweep's score, and one that's under way.
+pub fn Score.as_result(self) -> Text { @worded(" in ") }
+pub fn Score.so_far(self) -> Text { @worded(", ") }
+
+fn Score.worded(self, between: Str) -> Text {
+  @strays.with_noun("stray", "strays") + between + @strokes.with_noun("stroke", "strokes")
+}
+
+expect Score { strays: 79674, strokes: 1 }.as_result() == "79,674 strays in 1 stroke"
+expect Score { strays: 1, strokes: 2 }.so_far() == "1 stray, 2 strokes"
+
 pub data Bests { by_picture: Map<Int, Score> = Map() }
 Bests is Json
 

@@ -104,10 +104,9 @@ fn draw_stain(pen: CanvasRenderingContext2D, pouring: Pouring, palette: Palette,
     )
   }
 
-  rgb = palettes.pigment(palette, color).channels()
-  for coat in 1..=4 {
-    outline(pen, "rgb({rgb} / {0.2 * pouring.share_of(color)})", 24.0 * F64(coat))
-  }
+  (red, green, blue) = palettes.pigment(palette, color).channels()
+  tint = "rgb({red} {green} {blue} / {0.2 * pouring.share_of(color)})"
+  for coat in 1..=4 { outline(pen, tint, 24.0 * F64(coat)) }
 }
 
 // A ring that spreads from where the sand lands, and is two seconds old when it has faded.

@@ -41,4 +41,3 @@ li button { display: flex; gap: 0.75rem; align-items: center; justify-content: s
 li button:hover { background: #ffffff14 }
 strong { display: block; font: 400 1.1rem/1.3 var(--font-heading) }
 small { color: var(--faint-ink); font-size: 0.82rem }
-canvas { flex: none; width: 4rem; height: 4rem; border-radius: 50%; background: #1b1a1e; box-shadow: 0 0 0 1px #7c5c2c }

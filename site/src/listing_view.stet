@@ -1,48 +1,17 @@
 // "My pictures": the sweeps that are under way, and the pictures that have been poured.
-import browser
 import widgets/dialog
 import ./listing
 import ./offers
-import ./pens
-import ./picture { Number, Picture }
+import ./picture { Number }
 import ./questions
 import ./saved_sweeps
 import ./session
-import ./thumbnail_pixels { spots_in_a_pixel, width }
-
-type Image = sand_as_it_lies | whole_pattern
+import ./thumbnail_view { Thumbnail, image_painter }
 
 pub view MyPictures() {
   var begun = saved_sweeps.under_way()
   live poured = listing.poured_by_number(session.all_bests)
-
-  // These are kept so that they can all be put back at once if the browser wipes their canvases.
-  var painted = Map<(Number, Image), List<u32>>()
-
-  fn show(canvas: HTMLCanvasElement, number: Number, image: Image) {
-    paint(canvas, number, image)
-    canvas.on_contextrestored(_ => put_image(canvas, number, image))
-  }
-
-  fn put_image(canvas: HTMLCanvasElement, number: Number, image: Image) {
-    pen = canvas.get_context("2d") else return
-    pens.put_pixels(pen, @painted.get((number, image)) else return, width)
-  }
-
-  // One image is painted in each frame, so a long list opens at once.
-  action paint(canvas: HTMLCanvasElement, number: Number, image: Image) {
-    queue if running
-
-    _ = await Window.next_frame()
-    picture = Picture(number)
-    grains = match image {
-      :sand_as_it_lies => saved_sweeps.load(number)?.grains else return
-      :whole_pattern => picture.sketch(spots_in_a_pixel)
-    }
-
-    @painted[(number, image)] = thumbnail_pixels.paint(grains, picture.palette)
-    put_image(canvas, number, image)
-  }
+  live painter = image_painter()
 
   <dialog.Dialog class="pictures" aria-label="My pictures" on.close={questions.close_list()}>
     <header>
@@ -56,7 +25,7 @@ pub view MyPictures() {
       <ul class="under-way">
         for sweep in @begun {
           <Entry number={sweep.number} detail={sweep.score.so_far()}>
-            <Thumbnail on.mount={show(element, sweep.number, :sand_as_it_lies)}/>
+            <Thumbnail painter={@painter} number={sweep.number} image={:sand_as_it_lies}/>
           </Entry>
         }
       </ul>
@@ -66,15 +35,13 @@ pub view MyPictures() {
       <ul class="poured">
         for entry in @poured {
           <Entry number={entry.number} detail="Best: {entry.best.as_result()}">
-            <Thumbnail on.mount={show(element, entry.number, :whole_pattern)}/>
+            <Thumbnail painter={@painter} number={entry.number} image={:whole_pattern}/>
           </Entry>
         }
       </ul>
     }
   </dialog.Dialog>
 }
-
-view Thumbnail(...canvas) {<canvas ... width={width} height={width} aria-hidden="true"></canvas>}
 
 // The claims in app.stet let this view and `NumberField` off, so they have no tasks of their own.
 view Entry(number: Number, detail: Str, children: view()) {

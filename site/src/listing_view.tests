@@ -10,6 +10,7 @@ import ./helpers/sweeps { first_stroke }
 import ./palettes
 import ./picture { Picture }
 import ./scores { Bests, Score }
+import ./thumbnail_pixels { spots_in_a_pixel }
 import ./tray { Spot }
 
 with test_tabs

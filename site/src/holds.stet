@@ -45,13 +45,29 @@ pub fn ignore_second_click() {
   @pointers_heeded_from = window.performance.now() + double_click_ms
 }
 
-// This goes by when the press was made, since a busy page hears of it later.
+// This goes by when the press was made, since a busy page hears of it later. It's called from
+// markup, whose events have their times on the page's own clock, even in a test.
 pub fn press_pointer(event: PointerEvent, asked: Hand) {
   if asked == :lowering and event.time_stamp < @pointers_heeded_from { return }
   if event.button == 0 { hold(:pointer(event.id), asked) }
 }
 
-pub fn release_pointer(event: PointerEvent) { _ = @holders.swap_remove(:pointer(event.id)) }
+// Has an element that calls `press_pointer` follow each press to its end.
+pub fn follow_presses(element: HTMLElement) {
+  // By capturing a pointer, it hears that come up even after wandering off. The browser refuses
+  // only if the pointer has already gone.
+  element.on_pointerdown(event => element.set_pointer_capture(event.pointer_id) catch _ {})
+  element.on_pointerup(event => release_pointer(event.pointer_id))
+  element.on_pointercancel(event => release_pointer(event.pointer_id))
+
+  // A press can open a question, so a finger that lifts mustn't click whatever is under it by then.
+  element.on_touchend(event => event.prevent_default())
+
+  // A finger's long press would otherwise open a menu.
+  element.on_contextmenu(event => event.prevent_default())
+}
+
+fn release_pointer(id: Int) { _ = @holders.swap_remove(:pointer(id)) }
 
 pub fn press_key(event: KeyEvent, asked: Hand) {
   if event.ctrl or event.alt or event.meta { return }
@@ -79,20 +95,14 @@ task release_on_leaving {
   }
 }
 
-// A button that acts for as long as it's held, by a pointer or by Enter. A press can open a
-// question, so here and on the tray, a finger that lifts mustn't click whatever is under it by
-// then.
+// A button that acts for as long as it's held, by a pointer or by Enter.
 pub view HoldButton(asked: Hand, children: view(), ...button) {
   <button
     ...
     type="button"
     aria-pressed={@hand == asked}
     on.pointerdown={press_pointer(event, asked)}
-    on.pointermove={}
-    on.pointerup={release_pointer(event)}
-    on.pointercancel={release_pointer(event)}
-    on.touchend.prevent={}
-    on.contextmenu.prevent={}
+    on.mount={follow_presses(element)}
     on.keydown.enter={press_key(event, asked)}
   >
     children()

@@ -24,11 +24,7 @@ pub view Tray() {
   <div
     class="tray"
     on.pointerdown={holds.press_pointer(event, :lowering)}
-    on.pointermove={}
-    on.pointerup={holds.release_pointer(event)}
-    on.pointercancel={holds.release_pointer(event)}
-    on.touchend.prevent={}
-    on.contextmenu.prevent={}
+    on.mount={holds.follow_presses(element)}
   >
     <canvas
       class="sand"

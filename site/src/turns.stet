@@ -59,8 +59,5 @@ proof fn stays_outward(path: Path, from: Int, to: Int) {
   claim every step in from..=to { not heads_in(path, step) }
   decreases max(to - from, 0)
 
-  if to > from {
-    stays_outward(path, from, to - 1)
-    prove not heads_in(path, to - 1) and not turns_inward(path, to)
-  }
+  if to > from { stays_outward(path, from, to - 1) }
 }
